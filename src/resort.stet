@@ -1,0 +1,103 @@
+// A resort as the operations manager describes it. Times are in seconds since midnight.
+
+import json { Json }
+
+pub const seconds_per_hour = 3600
+
+pub type Count = Int where 0 <= it <= 4_000_000_000  // Small enough that totals can't overflow.
+pub type Positive = Int where 1 <= it <= 4_000_000_000
+pub type Percent = Int where 0 <= it <= 100
+pub type Minutes = Int where 0 <= it <= 24 * 60
+
+// The clock ticks in seconds, so at most one chair passes in each.
+pub type ChairsPerHour = Int where 1 <= it <= seconds_per_hour
+
+pub type StationId = index of Resort.stations
+pub type LiftId = index of Resort.lifts
+pub type RunId = index of Resort.runs
+
+// The difficulty of a run. A skier's ability is the hardest level that they can ski.
+pub table Level | rank: Int {
+  blue          | 1
+  red           | 2
+  black         | 3
+}
+
+pub data Resort {
+  name: Text,
+  stations: List<Station>,
+  lifts: List<Lift> = [],
+  runs: List<Run> = [],
+  arrivals: List<Wave> = [],
+  guests: Habits,
+  signs: SignTiming,
+  plans: List<Plan> = [],
+}
+
+pub data Station { name: Text, altitude: Int }
+
+pub data Lift {
+  name: Text,
+  bottom: StationId,
+  top: StationId,
+  seats: Positive,
+  chairs_per_hour: ChairsPerHour,
+  ride_seconds: Positive,
+  opens: Int,
+  closes: Int,
+}
+
+// A run always ends lower than it starts, so nobody can ski in a circle.
+pub data Run { name: Text, top: StationId, bottom: StationId, level: Level, seconds: Positive }
+
+// Guests who arrive at a steady rate between two times.
+pub data Wave { station: StationId, starts: Int, ends: Int, guests: Count }
+
+// What the guests are like.
+pub data Habits is Json {
+  party_sizes: PartySizes,
+  abilities: Abilities,
+  mixed_percent: Percent = 20,
+  singles_percent: Percent = 30,
+  stay_minutes: Stay = Stay { shortest: 240, longest: 480 },
+  speed_spread_percent: SpeedSpread = 30,
+  whim_minutes: Minutes = 6,
+  margin_minutes: Minutes = 10,
+}
+
+pub type PartySizes = List<SizeShare>
+  where it.any(entry => entry.share > 0), "needs a size whose share is above 0"
+
+pub data SizeShare { size: Positive, share: Count }
+
+pub data Abilities { blue: Count = 0, red: Count = 0, black: Count = 0 }
+  where blue + red + black > 0, "needs a level whose share is above 0"
+
+pub data Stay { shortest: Minutes, longest: Minutes }
+  where shortest <= longest, "shortest is above longest"
+
+pub type SpeedSpread = Int where 0 <= it <= 99  // At 100, a skier could stand still forever.
+
+pub data SignTiming is Json { refresh_minutes: RefreshMinutes = 1, delay_minutes: Minutes = 5 }
+pub type RefreshMinutes = Int where 1 <= it <= 24 * 60
+
+// A set of gate rules to try, with one Gate for each of the resort's lifts.
+pub data Plan { name: Text, gates: SideTable<LiftId, Gate> }
+
+pub data Gate is Json {
+  // How far down the main lane the attendant looks for parties that fit in the seats that are left.
+  // At 0 parties don't share a chair, and at 1 they share without overtaking.
+  look_ahead: Count = 0,
+  singles_lane: Bool = false,
+  // The singles lane loads first on one chair in this many.
+  singles_first_every: Positive? = none,
+} where singles_lane or singles_first_every is none, "singles_first_every needs a singles_lane"
+
+// Returns when a chair passes the gate. They're numbered from 0, which passes as the lift opens.
+pub fn Lift.chair_time(self, number: Int) -> Int {
+  @opens + number * seconds_per_hour / @chairs_per_hour
+}
+
+pub fn Resort.plan_named(self, name: Str) -> read Plan? {
+  @plans.first_where(plan => plan.name == name)
+}
