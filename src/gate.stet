@@ -1,0 +1,187 @@
+// The lanes in front of one lift, and the rules by which they're loaded onto chairs.
+import ./resort { Gate, Positive }
+import ./skier { Group }
+
+pub type Lane = main | singles
+
+pub type Lanes { pub readonly seats: Positive, pub readonly gate: Gate, main: Line, singles: Line }
+  claim @main.keeps_parties_whole(@seats)
+  claim @singles.has_all_agreed()
+
+type Line { groups: Deque<Group>, size: Size }
+  claim @size == @groups.items().sum(group => group.size())
+  claim every group in @groups.items() { 1 <= group.size() <= group.party.size }
+  // Only the party at the front can have begun to board.
+  claim every at, group in @groups.items() { at == 0 or group.size() == group.party.size }
+
+pub type Chair { pub readonly seats: Positive, pub readonly riders: Size, groups: List<Group> }
+  claim @riders == @groups.sum(group => group.size())
+  // A chair never exceeds its seats.
+  claim @riders <= @seats
+  // A party that fits on one chair is split only if it agreed to use the singles lane.
+  claim every group in @groups { may_ride(group, @seats) }
+
+spec fn may_ride(group: Group, seats: Int) -> Bool {
+  group.skiers.size == group.party.size or group.party.size > seats or group.party.agrees_to_singles
+}
+
+spec fn Line.keeps_parties_whole(self, seats: Int) -> Bool {
+  every group in @groups.items() {
+    group.skiers.size == group.party.size or group.party.size > seats
+  }
+}
+
+spec fn Line.has_all_agreed(self) -> Bool {
+  every group in @groups.items() { group.party.agrees_to_singles }
+}
+
+pub fn Lanes.new(seats: Positive, gate: Gate) -> Lanes {
+  Lanes { seats, gate, main: Line(), singles: Line() }
+}
+
+pub fn Lanes.size_of(self, lane: Lane) -> Size {
+  match lane {
+    :main => @main.size
+    :singles => @singles.size
+  }
+}
+
+pub fn Lanes.waiting(self) -> Int { @main.size + @singles.size }
+
+// Puts a party at the back of a lane, and returns which. It only gets the singles lane if there is
+// one and it agreed to that.
+pub fn Lanes.join(edit self, take group: Group, preferred: Lane) -> Lane {
+  require group.is_whole_party()
+  claim @waiting() == old @waiting() + old group.size()
+
+  if preferred == :singles and @gate.singles_lane and group.party.agrees_to_singles {
+    @singles.add(group)
+    :singles
+  } else {
+    @main.add(group)
+    :main
+  }
+}
+
+// Loads the lift's chair with this number. The day's first is 0.
+pub fn Lanes.load(edit self, number: Size) -> Chair {
+  claim result.seats == @seats and @seats == old @seats
+  claim result.riders + @waiting() == old @waiting()
+
+  // No chair leaves empty while anyone waits, or with a free seat while the singles lane does.
+  claim if old @waiting() > 0 { result.riders > 0 }
+  claim if @singles.size > 0 { result.riders == @seats }
+
+  var chair = Chair { seats: @seats, riders: 0, groups: [] }
+  if is_singles_turn(@gate, number) { chair.fill_from_singles(edit @singles) }
+
+  // This only splits a party that's larger than the chair.
+  if chair.riders == 0 and @main.size > 0 { chair.seat(@main.take_front(@seats)) }
+  chair.call_forward(edit @main, @gate.look_ahead)
+  chair.fill_from_singles(edit @singles)
+  chair
+}
+
+// Sends away all who are waiting, apart from a party that has begun to board.
+pub fn Lanes.close(edit self) -> List<Group> {
+  claim every group in result { group.is_whole_party() }
+  claim result.sum(group => group.size()) + @waiting() == old @waiting()
+
+  var turned_away = List<Group>()
+  @main.move_whole_parties(edit turned_away)
+  @singles.move_whole_parties(edit turned_away)
+  turned_away
+}
+
+pub fn Lanes.finish(take self) {
+  require @waiting() == 0
+
+  Lanes { main, singles, .. } = take self
+  main.finish()
+  singles.finish()
+}
+
+fn is_singles_turn(gate: Gate, number: Size) -> Bool {
+  gate.singles_first_every is some(period) and (number + 1) % period == 0
+}
+
+pub fn Chair.free_seats(self) -> Int { @seats - @riders }
+
+pub fn Chair.passengers(self) -> [Group] { @groups }
+
+pub fn Chair.unload(take self) -> List<Group> { take @groups }
+
+fn Chair.seat(edit self, take group: Group) {
+  proved require group.size() <= @free_seats() and may_ride(group, @seats)
+
+  @riders += group.size()
+  @groups.push(group)
+}
+
+// Seats each party that fits, until `look_ahead` of them have been passed over.
+fn Chair.call_forward(edit self, edit line: Line, look_ahead: Int) {
+  proved require line.keeps_parties_whole(@seats)
+  claim line.keeps_parties_whole(@seats)
+  claim @riders + line.size == old @riders + old line.size
+  claim @riders >= old @riders and @seats == old @seats
+
+  var passed = 0
+  while passed < min(look_ahead, line.groups.size) and @free_seats() > 0 {
+    if line.groups[passed].size() <= @free_seats() {
+      @seat(line.remove(passed))
+    } else {
+      passed += 1
+    }
+  }
+}
+
+fn Chair.fill_from_singles(edit self, edit line: Line) {
+  proved require line.has_all_agreed()
+  claim line.has_all_agreed()
+  claim @riders + line.size == old @riders + old line.size
+  claim @riders >= old @riders and @seats == old @seats
+  claim line.size == 0 or @riders == @seats
+
+  while line.size > 0 and @free_seats() > 0 { @seat(line.take_front(@free_seats())) }
+}
+
+fn Line.new() -> Line { Line { groups: Deque(), size: 0 } }
+
+fn Line.add(edit self, take group: Group) {
+  proved require group.is_whole_party()
+
+  @size += group.size()
+  @groups.push_back(group)
+}
+
+fn Line.remove(edit self, at: Size) -> Group {
+  require at < @groups.size
+
+  spec before = @groups.items()
+  group = @groups.remove(at)
+  prove every i, other in @groups.items() {
+    identical(other, before[if i < at { i } else { i + 1 }])
+  }
+
+  @size -= group.size()
+  group
+}
+
+// Takes the first party, or as many of it as there's room for.
+fn Line.take_front(edit self, room: Positive) -> Group {
+  if @groups[0].size() <= room { return @remove(0) }
+  @size -= room
+  @groups[0].split_off(room)
+}
+
+fn Line.move_whole_parties(edit self, edit out: List<Group>) {
+  proved require every group in out { group.is_whole_party() }
+  claim every group in out { group.is_whole_party() }
+
+  staying = if @groups.first() is some(front) and not front.is_whole_party() { 1 } else { 0 }
+  while @groups.size > staying { out.push(@remove(staying)) }
+}
+
+fn Line.finish(take self) {
+  for _group in take @groups.into_list() { panic("a line of size 0 holds no group") }
+}
