@@ -1,5 +1,5 @@
 // Resorts that several modules' tests use.
-import ./resort { Resort }
+import ./resort { LiftId, Resort, StationId }
 import ./resort_file
 
 // One lift up from the village, and a bowl behind the peak that only a second lift leads out of.
@@ -41,3 +41,17 @@ pub fn parsed(text: Str) -> Resort {
 }
 
 pub fn at(hour: Int, minute: Int) -> Int { hour * 3600 + minute * 60 }
+
+pub fn station(resort: Resort, name: Str) -> StationId {
+  StationId.at(
+    resort.stations,
+    resort.stations.find_where(each => each.name == name) else panic("no {name}"),
+  )
+}
+
+pub fn lift(resort: Resort, name: Str) -> LiftId {
+  LiftId.at(
+    resort.lifts,
+    resort.lifts.find_where(each => each.name == name) else panic("no {name}"),
+  )
+}

@@ -1,0 +1,115 @@
+// Works out where a party can go, and how soon it can be there.
+import ./crowd { Speed }
+import ./resort { Level, LiftId, Resort, Run, RunId, StationId, seconds_per_hour }
+
+// One way to leave a station.
+pub type Step = ski(RunId) | ride(LiftId)
+
+pub type Times = SideTable<StationId, Int?>
+
+pub type PisteMap {
+  pub readonly resort: read Resort,
+  steps: SideTable<StationId, List<Step>>,
+  // For each ability and station, when a party that set out at midnight would reach the others.
+  ski_times: List<List<Times>>,
+}
+
+// What a party assumes as it plans.
+pub data Outlook {
+  waits: read SideTable<LiftId, Int>,
+  speed: Speed = 100,
+  // How long before a lift closes they want to be on it.
+  margin: Int = 0,
+}
+
+const midnight = 24 * seconds_per_hour
+
+pub fn PisteMap.new(resort: Resort) -> PisteMap {
+  var steps = SideTable<StationId, List<Step>>.filled(resort.stations, [])
+  for id: RunId, run in resort.runs { steps[run.top].push(:ski(id)) }
+  for id: LiftId, lift in resort.lifts { steps[lift.bottom].push(:ride(id)) }
+
+  var map = PisteMap { resort, steps, ski_times: [] }
+  waits = no_waits(resort)
+  for ability in Level.all {
+    var rows = List<Times>()
+    for start: StationId, _ in resort.stations {
+      // Every lift has closed by midnight, so a search that starts then only uses runs.
+      rows.push(map.earliest_times(start, midnight, ability, Outlook { waits }))
+    }
+
+    map.ski_times.push(rows)
+  }
+
+  map
+}
+
+pub fn no_waits(resort: Resort) -> SideTable<LiftId, Int> {
+  SideTable<LiftId, Int>.filled(resort.lifts, 0)
+}
+
+pub fn descent_seconds(run: Run, speed: Speed) -> Int { (run.seconds * 100).ceil_div(speed) }
+
+pub fn PisteMap.steps_from(self, station: StationId) -> [Step] { @steps[station] }
+
+pub fn PisteMap.allows(self, step: Step, ability: Level) -> Bool {
+  match step {
+    :ski(run) => @resort.runs[run].level.rank <= ability.rank
+    :ride(_) => true
+  }
+}
+
+pub fn PisteMap.end_of(self, step: Step) -> StationId {
+  match step {
+    :ski(run) => @resort.runs[run].bottom
+    :ride(lift) => @resort.lifts[lift].top
+  }
+}
+
+// Returns when a step that's begun now would end, or none if its lift would close first.
+pub fn PisteMap.end_time(self, step: Step, now: Int, outlook: Outlook) -> Int? {
+  match step {
+    :ski(run) => now + descent_seconds(@resort.runs[run], outlook.speed)
+    :ride(id) => {
+      lift = @resort.lifts[id]
+      boards = @boarding_time(id, now, outlook)
+      if boards + outlook.margin < lift.closes { boards + lift.ride_seconds } else { none }
+    }
+  }
+}
+
+pub fn PisteMap.boarding_time(self, lift: LiftId, joins: Int, outlook: Outlook) -> Int {
+  max(joins, @resort.lifts[lift].opens) + outlook.waits[lift]
+}
+
+// Returns the map's time for the quickest way by runs alone, or none if there's no such way.
+pub fn PisteMap.ski_seconds(self, start: StationId, goal: StationId, ability: Level) -> Int? {
+  (try @ski_times[Int(ability)][Int(start)][goal]) - midnight
+}
+
+// Returns the soonest that a party could be at each station, by Dijkstra's algorithm. That's sound
+// here because setting out later never gets anyone there sooner.
+pub fn PisteMap.earliest_times(
+  self,
+  start: StationId,
+  now: Int,
+  ability: Level,
+  outlook: Outlook,
+) -> Times {
+  var times = Times.filled(@resort.stations, none), frontier = Heap<(Int, StationId)>()
+  times[start] = now
+  frontier.push((now, start), (a, b) => a.0 < b.0)
+  while frontier.pop((a, b) => a.0 < b.0) is some((time, station)) {
+    if times[station] != time { continue }  // A quicker way here was found since.
+    for step in @steps[station] {
+      if not @allows(step, ability) { continue }
+      ends = @end_time(step, time, outlook) else continue
+      next = @end_of(step)
+      if times[next] is some(best) and best <= ends { continue }
+      times[next] = ends
+      frontier.push((ends, next), (a, b) => a.0 < b.0)
+    }
+  }
+
+  times
+}
