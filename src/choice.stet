@@ -1,0 +1,124 @@
+// Decides what a party does next, once it has gathered at a station.
+import random { Rng }
+import ./crowd { Party, top_speed }
+import ./piste_map { Outlook, PisteMap, Step, no_waits }
+import ./resort { Level, LiftId, StationId }
+
+pub type Choice = go(Step) | leave | stranded
+
+// `ability` is that of the party's weakest skier, and `signs` has the waits that are posted.
+pub data Situation {
+  party: Party,
+  ability: Level,
+  station: StationId,
+  now: Int,
+  signs: read SideTable<LiftId, Int>,
+}
+
+pub fn choose(map: PisteMap, here: Situation, edit rng: Rng) -> Choice {
+  claim if result is :go(step) { map.allows(step, here.ability) }
+  claim if result is :leave { here.station == here.party.home }
+  claim if result is :stranded { here.station != here.party.home }
+
+  if step_to_next_lift(map, here, edit rng) is some(step) { return :go(step) }
+  if here.station == here.party.home { return :leave }
+  if step_home(map, here, Outlook { waits: here.signs }) is some(step) { return :go(step) }
+
+  // The signs may be wrong, so they keep trying while the fastest skier could do it with no queues.
+  waits = no_waits(map.resort)
+  at_best = Outlook { waits, speed: top_speed(map.resort.guests) }
+  if step_home(map, here, at_best) is some(step) { :go(step) } else { :stranded }
+}
+
+// Returns a step toward the most appealing lift that the party has time for.
+fn step_to_next_lift(map: PisteMap, here: Situation, edit rng: Rng) -> Step? {
+  claim if result is some(step) { map.allows(step, here.ability) }
+
+  careful = Outlook { waits: here.signs, margin: map.resort.guests.margin_minutes * 60 }
+  var steps = copy map.steps_from(here.station)
+  rng.shuffle(edit steps)
+  for lift in lifts_by_appeal(map, here, careful, edit rng) {
+    for step in steps {
+      if not map.allows(step, here.ability) { continue }
+      joins = joining_time(map, here, step, lift, careful) else continue
+      if has_time_for(map, here, lift, joins, careful) { return step }
+    }
+  }
+
+  none
+}
+
+// Lists the lifts that the party can ski to, shortest wait first. A random whim is added to each
+// wait, or else everyone would make for the same lift.
+fn lifts_by_appeal(
+  map: PisteMap,
+  here: Situation,
+  outlook: Outlook,
+  edit rng: Rng,
+) -> List<LiftId> {
+  var ranked = List<(Int, LiftId)>()
+  for id: LiftId, lift in map.resort.lifts {
+    // A lift that goes downhill is only a way home.
+    if map.resort.stations[lift.top].altitude < map.resort.stations[lift.bottom].altitude {
+      continue
+    }
+
+    joins = here.now + (map.ski_seconds(here.station, lift.bottom, here.ability) else continue)
+    whim = rng.between(0, map.resort.guests.whim_minutes * 60)
+    ranked.push((map.boarding_time(id, joins, outlook) - joins + whim, id))
+  }
+
+  ranked.sort_by(((wait, _)) => wait)
+  ranked.map(((_, id)) => id)
+}
+
+// Returns when the party would join this lift's queue if it began with this step, or none if the
+// step doesn't lead there.
+fn joining_time(
+  map: PisteMap,
+  here: Situation,
+  step: Step,
+  lift: LiftId,
+  outlook: Outlook,
+) -> Int? {
+  if step is :ride(other) {
+    return if other == lift { here.now } else { none }
+  }
+
+  rest = try map.ski_seconds(map.end_of(step), map.resort.lifts[lift].bottom, here.ability)
+  (try map.end_time(step, here.now, outlook)) + rest
+}
+
+// A party only rides for fun if it expects to board before it wants to go, and to get home after.
+fn has_time_for(
+  map: PisteMap,
+  here: Situation,
+  lift: LiftId,
+  joins: Int,
+  outlook: Outlook,
+) -> Bool {
+  map.boarding_time(lift, joins, outlook) < here.party.heads_home
+    and time_home(map, here, :ride(lift), joins, outlook) is not none
+}
+
+// Returns the first step of the quickest way home.
+fn step_home(map: PisteMap, here: Situation, outlook: Outlook) -> Step? {
+  claim if result is some(step) { map.allows(step, here.ability) }
+
+  var best: Step? = none, soonest = Int.max_value()
+  for step in map.steps_from(here.station) {
+    if not map.allows(step, here.ability) { continue }
+    time = time_home(map, here, step, here.now, outlook) else continue
+    if time < soonest {
+      best = step
+      soonest = time
+    }
+  }
+
+  best
+}
+
+fn time_home(map: PisteMap, here: Situation, first: Step, starts: Int, outlook: Outlook) -> Int? {
+  ends = try map.end_time(first, starts, outlook)
+  map.earliest_times(map.end_of(first), ends, here.ability, outlook)[here.party.home]
+}

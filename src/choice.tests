@@ -1,0 +1,84 @@
+import ./resort { Resort }
+import ./samples { at, parsed, valley, valley_json }
+
+// A party from the village. `front` and `back` are the minutes that those lifts' signs show.
+data Scene {
+  station: Text,
+  now: Int,
+  ability: Level = :red,
+  front: Int = 0,
+  back: Int = 0,
+  heads_home: Int = at(16, 0),
+}
+
+// Lists all that the party chose in many tries.
+fn choices(scene: Scene, resort: Resort = valley()) -> Text {
+  map = PisteMap(resort)
+  var signs = no_waits(resort), rng = random.new(1), seen = Set<Text>()
+  signs[samples.lift(resort, "Front")] = scene.front * 60
+  signs[samples.lift(resort, "Back")] = scene.back * 60
+  home = samples.station(resort, "Village")
+  party = Party {
+    id: 0,
+    size: 2,
+    agrees_to_singles: false,
+    home,
+    arrives: 0,
+    heads_home: scene.heads_home,
+  }
+
+  station = samples.station(resort, scene.station)
+  here = Situation { party, ability: scene.ability, station, now: scene.now, signs }
+  for _ in 0..100 {
+    seen.add(match choose(map, here, edit rng) {
+      :go(:ski(run)) => resort.runs[run].name
+      :go(:ride(lift)) => resort.lifts[lift].name
+      :leave => "leave"
+      :stranded => "stranded"
+    })
+  }
+
+  seen.keys().sorted().join(" ")
+}
+
+test "a party spreads over the runs that it can ski" {
+  scene = Scene { station: "Peak", now: at(10, 0) }
+  expect choices(Scene { ..scene, ability: :blue }) == "Road"
+  expect choices(Scene { ..scene, ability: :red }) == "Gully Road"
+  expect choices(Scene { ..scene, ability: :black }) == "Gully Road Wall"
+}
+
+test "the signs steer a party to the shorter queue" {
+  expect choices(Scene { station: "Peak", now: at(10, 0), front: 7 }) == "Gully"
+  expect choices(Scene { station: "Peak", now: at(10, 0), back: 7 }) == "Road"
+}
+
+test "a party keeps out of the bowl unless it has its margin to spare" {
+  expect choices(Scene { station: "Peak", now: at(10, 43), front: 30 }) == "Gully"
+  expect choices(Scene { station: "Peak", now: at(10, 44), front: 30 }) == "Road"
+}
+
+test "a party that has had enough takes the quickest way home" {
+  scene = Scene { station: "Peak", now: at(10, 0), heads_home: at(10, 0) }
+  expect choices(Scene { ..scene, ability: :black }) == "Wall"
+  expect choices(Scene { ..scene, station: "Bowl" }) == "Back"
+  expect choices(Scene { ..scene, station: "Village" }) == "leave"
+}
+
+test "a party tries its only lift whatever the sign says, and is stranded once it has closed" {
+  expect choices(Scene { station: "Bowl", now: at(10, 59), back: 45 }) == "Back"
+  expect choices(Scene { station: "Bowl", now: at(11, 0) }) == "stranded"
+}
+
+test "nobody rides up to runs that are all too hard, or skis one to get home" {
+  steep = parsed(valley_json.replace(`"level": "blue"`, `"level": "red"`))
+  expect choices(Scene { station: "Village", now: at(10, 0), ability: :blue }, steep) == "leave"
+  expect choices(Scene { station: "Peak", now: at(10, 0), ability: :blue }, steep) == "stranded"
+}
+
+test "a lift that goes downhill is only taken to get home" {
+  text = valley_json.replace(`"from": "Bowl", "to": "Peak"`, `"from": "Peak", "to": "Village"`)
+  scene = Scene { station: "Peak", now: at(10, 0), front: 30 }
+  expect choices(scene, parsed(text)) == "Road"
+  expect choices(Scene { ..scene, heads_home: at(10, 0) }, parsed(text)) == "Back"
+}
