@@ -1,6 +1,7 @@
 // A Skier is a guest's presence at the resort. It can't be copied or dropped, so whichever queue,
 // chair, run or station holds it is the one place where that guest is.
 import ./crowd { Guest, Party }
+import ./resort { Level }
 
 pub unique type Skier { pub readonly guest: Guest } must finish
 
@@ -18,6 +19,24 @@ pub fn Skier.finish(take self) -> Guest {
 pub fn Group.size(self) -> Size { @skiers.size }
 
 pub fn Group.is_whole_party(self) -> Bool { @skiers.size == @party.size }
+
+// A group can only take the runs that its weakest skier can.
+pub fn Group.ability(self) -> Level {
+  claim every skier in @skiers { result.rank <= skier.guest.ability.rank }
+
+  var weakest = Level.black
+  for skier in @skiers {
+    if skier.guest.ability.rank < weakest.rank { weakest = skier.guest.ability }
+  }
+
+  weakest
+}
+
+pub fn Group.guests(self) -> List<Guest> {
+  var guests = List<Guest>()
+  for skier in @skiers { guests.push(skier.guest) }
+  guests
+}
 
 // Takes `count` skiers out of this group, as a group of their own.
 pub fn Group.split_off(edit self, count: Size) -> Group {

@@ -1,0 +1,194 @@
+// Simulates one day under one plan.
+import random { Rng }
+import ./agenda { Agenda }
+import ./choice { Situation, choose }
+import ./crowd { Crowd, Party, draw_speed }
+import ./events { Departure, Event, Place }
+import ./forecast { Forecast }
+import ./gate { Chair, Lanes }
+import ./piste_map { PisteMap, descent_seconds, no_waits }
+import ./resort { Level, LiftId, Plan, Resort, Run, RunId, StationId }
+import ./skier { Group, Skier }
+
+// Every Skier is in `agenda`, `lanes` or `gathering`.
+type Day {
+  agenda: Agenda<Task>,
+  lanes: List<Lanes>,
+  // For each party, those who are at a station, waiting for their friends.
+  gathering: List<List<Skier>>,
+  parties: List<Party>,
+  // Each party has its own generator, so that its luck doesn't depend on what the others do.
+  luck: List<Rng>,
+  forecasts: List<Forecast>,
+  signs: SideTable<LiftId, Int>,
+  // What the observer hasn't yet been told.
+  events: List<Event>,
+}
+
+type Task =
+  | reach(Skier, StationId)
+  | load_chair(LiftId, Size)
+  | unload_chair(LiftId, Chair)
+  | close(LiftId)
+  | measure_queue(LiftId)
+  | post_sign(LiftId, Int)
+
+// Draws a crowd from the seed, and calls `observe` with the time of each event, in order.
+pub fn simulate_day(map: PisteMap, plan: Plan, seed: i128, observe: fn(Int, Event)) -> Crowd {
+  var rng = random.stream(seed, 0)
+  drawn = crowd.draw(map.resort, edit rng)
+  var day = Day(map.resort, plan, drawn, seed)
+  while day.agenda.pop() is some(task) {
+    day.perform(map, task)
+    for event in day.events { observe(day.agenda.now, event) }
+    day.events.clear()
+  }
+
+  day.finish()
+  drawn
+}
+
+fn Day.new(resort: Resort, plan: Plan, drawn: Crowd, seed: i128) -> Day {
+  var agenda = Agenda.new<Task>(), lanes = List<Lanes>(), gathering = List<List<Skier>>()
+  for id: LiftId, lift in resort.lifts {
+    lanes.push(Lanes(lift.seats, plan.gates[id]))
+
+    // Added now, the closing comes before any chair in the same second.
+    agenda.add(lift.closes, :close(id))
+    agenda.add(lift.opens, :load_chair(id, 0))
+    agenda.add(0, :measure_queue(id))
+  }
+
+  for _ in drawn.parties { gathering.push([]) }
+  for guest in drawn.guests {
+    party = drawn.parties[guest.party]
+    agenda.add(party.arrives, :reach(Skier(guest), party.home))
+  }
+
+  Day {
+    agenda,
+    lanes,
+    gathering,
+    parties: drawn.parties,
+    luck: drawn.parties.map(party => random.stream(seed, 1 + party.id)),
+    forecasts: resort.lifts.map(lift => Forecast(lift)),
+    signs: no_waits(resort),
+    events: [],
+  }
+}
+
+fn Day.finish(take self) {
+  Day { agenda, lanes, gathering, .. } = take self
+  agenda.finish()
+  for at_lift in take lanes { at_lift.finish() }
+  for friends in take gathering {
+    for _skier in take friends { panic("a skier's friends never came") }
+  }
+}
+
+fn Day.perform(edit self, map: PisteMap, take task: Task) {
+  match take task {
+    :reach(skier, station) => @reach(map, skier, station)
+    :load_chair(lift, number) => @load_chair(map.resort, lift, number)
+    :unload_chair(lift, chair) => @all_reach(map, chair.unload(), map.resort.lifts[lift].top)
+    :close(lift) => @all_reach(map, @lanes[Int(lift)].close(), map.resort.lifts[lift].bottom)
+    :measure_queue(lift) => @measure_queue(map.resort, lift)
+    :post_sign(lift, wait) => @signs[lift] = wait
+  }
+}
+
+fn Day.all_reach(edit self, map: PisteMap, take groups: List<Group>, station: StationId) {
+  for group in take groups {
+    for skier in take group.skiers { @reach(map, skier, station) }
+  }
+}
+
+// A party moves on when the last of it reaches the station.
+fn Day.reach(edit self, map: PisteMap, take skier: Skier, station: StationId) {
+  party = @parties[skier.guest.party]
+  @events.push(:moved(skier.guest, :station(station)))
+  @gathering[party.id].push(skier)
+  if @gathering[party.id].size == party.size {
+    @move_on(map, Group { party, skiers: replace(edit @gathering[party.id], []) }, station)
+  }
+}
+
+fn Day.move_on(edit self, map: PisteMap, take group: Group, station: StationId) {
+  party = group.party
+  here = Situation { party, ability: group.ability(), station, now: @agenda.now, signs: @signs }
+  match choose(map, here, edit @luck[party.id]) {
+    :go(:ride(lift)) => @join_queue(group, lift)
+    :go(:ski(run)) => @send_down(map.resort, group, run)
+    :leave => @end_day(group, :home)
+    :stranded => @end_day(group, :stranded(station))
+  }
+}
+
+fn Day.join_queue(edit self, take group: Group, lift: LiftId) {
+  guests = group.guests()
+
+  // At the lift they can see both lanes for themselves, so this isn't delayed as the signs are.
+  edit lanes = @lanes[Int(lift)]
+  quicker =
+    @forecasts[Int(lift)].quicker_lane(lanes.size_of(:main), lanes.size_of(:singles), group.size())
+  lane = lanes.join(group, quicker)
+  for guest in guests { @events.push(:moved(guest, :queue(lift, lane))) }
+}
+
+// This is the only way onto a run.
+fn Day.send_down(edit self, resort: Resort, take group: Group, id: RunId) {
+  // Nobody takes a run above their ability.
+  proved require if resort.runs.get(Int(id)) is some(piste) {
+    every skier in group.skiers { can_ski(skier.guest.ability, piste.level) }
+  }
+
+  run = resort.runs[id]
+  edit rng = @luck[group.party.id]
+  for skier in take group.skiers {
+    // Half of a skier's speed is their own, and half changes from one descent to the next.
+    speed = (skier.guest.speed + draw_speed(resort.guests, edit rng)) / 2
+    @events.push(:moved(skier.guest, :run(id)))
+    @agenda.add(@agenda.now + descent_seconds(run, speed), :reach(skier, run.bottom))
+  }
+}
+
+// This doesn't use the levels' ranks, so that a slip in those can't hide behind it.
+spec fn can_ski(ability: Level, run: Level) -> Bool {
+  run == :blue or run == ability or ability == :black
+}
+
+fn Day.end_day(edit self, take group: Group, place: Place) {
+  for skier in take group.skiers { @events.push(:moved(skier.finish(), place)) }
+}
+
+fn Day.load_chair(edit self, resort: Resort, id: LiftId, number: Size) {
+  lift = resort.lifts[id]
+  edit lanes = @lanes[Int(id)]
+
+  // After closing, a lift only runs for the rest of a party that has begun to board.
+  if @agenda.now >= lift.closes and lanes.waiting() == 0 { return }
+
+  main_before = lanes.size_of(:main)
+  chair = lanes.load(number)
+  @forecasts[Int(id)].record(main_before, lanes.size_of(:main))
+  for group in chair.passengers() {
+    for guest in group.guests() { @events.push(:moved(guest, :chair(id))) }
+  }
+
+  @events.push(:chair_left(Departure {
+    lift: id,
+    riders: chair.riders,
+    left_waiting: lanes.waiting(),
+  }))
+
+  @agenda.add(@agenda.now + lift.ride_seconds, :unload_chair(id, chair))
+  @agenda.add(lift.chair_time(number + 1), :load_chair(id, number + 1))
+}
+
+fn Day.measure_queue(edit self, resort: Resort, lift: LiftId) {
+  wait = @forecasts[Int(lift)].wait(:main, @lanes[Int(lift)].size_of(:main))
+  @agenda.add(@agenda.now + resort.signs.delay_minutes * 60, :post_sign(lift, wait))
+
+  next = @agenda.now + resort.signs.refresh_minutes * 60
+  if next < resort.lifts[lift].closes { @agenda.add(next, :measure_queue(lift)) }
+}

@@ -1,0 +1,66 @@
+import ./resort { Abilities, SizeShare, Stay, Wave }
+import ./samples { at, valley }
+
+// Everyone is in a party of the same size, arrives at the same time and skis at the map's speed.
+fn uniform(guests: u16, party_size: u8, arrives: Int, ability: Abilities) -> Resort {
+  var sample = valley()
+  sample.arrivals = [Wave { ..sample.arrivals[0], starts: arrives, ends: arrives, guests }]
+  sample.guests.party_sizes = [SizeShare { size: party_size, share: 1 }]
+  sample.guests.abilities = ability
+  sample.guests.speed_spread_percent = 0
+  sample.guests.whim_minutes = 0
+  sample.guests.margin_minutes = 0
+  sample
+}
+
+// Tells one guest's day, without the stations.
+fn story(sample: Resort, guest_id: Int) -> Text {
+  var parts = List<Text>()
+  _ = simulate_day(PisteMap(sample), sample.plans[0], 1, (time, event) => {
+    if event is :moved(guest, place) and guest.id == guest_id and place is not :station(_) {
+      what = match place {
+        :queue(lift, _) => "queues for {sample.lifts[lift].name}"
+        :chair(_) => "boards"
+        :run(run) => "skis {sample.runs[run].name}"
+        :stranded(station) => "is stranded at {sample.stations[station].name}"
+        else => "leaves"
+      }
+
+      parts.push("{time / 3600}:{(time / 60 % 60).zero_pad(2)} {what}")
+    }
+  })
+
+  parts.join(", ")
+}
+
+test "a party waits for the opening and its chair, laps until it has had enough, and leaves" {
+  var sample = uniform(6, 3, at(8, 50), Abilities { blue: 1 })
+  sample.guests.stay_minutes = Stay { shortest: 40, longest: 40 }
+  expect story(sample, 3)
+    == "8:50 queues for Front, 9:01 boards, 9:06 skis Road, "
+      + "9:26 queues for Front, 9:26 boards, 9:31 skis Road, 9:51 leaves"
+}
+
+test "a lift finishes loading a party at closing time, and turns away the next" {
+  sample = uniform(18, 9, at(11, 58) + 30, Abilities { blue: 1 })
+  expect story(sample, 8) == "11:58 queues for Front, 11:59 boards, 12:06 skis Road, 12:26 leaves"
+  expect story(sample, 0) == "11:58 queues for Front, 12:01 boards, 12:06 skis Road, 12:26 leaves"
+  expect story(sample, 9) == "11:58 queues for Front, 12:00 leaves"
+}
+
+// Pairs ski into the bowl twice as fast as the back lift can take them out.
+fn stranded_with_sign_delay(delay_minutes: u8) -> Int {
+  var sample = uniform(120, 2, at(9, 30), Abilities { red: 1 }), stranded = 0
+  sample.signs.delay_minutes = delay_minutes
+  sample.guests.whim_minutes = 5
+  sample.guests.margin_minutes = 10
+  _ = simulate_day(PisteMap(sample), sample.plans[0], 1, (_, event) => {
+    if event is :moved(_, :stranded(_)) { stranded += 1 }
+  })
+
+  stranded
+}
+
+test "stale signs send guests into a queue that won't clear before closing" {
+  expect stranded_with_sign_delay(0) == 0 and stranded_with_sign_delay(25) > 0
+}

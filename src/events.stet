@@ -1,0 +1,17 @@
+// What a simulated day tells its observer. Every report is made from these alone.
+import ./crowd { Guest }
+import ./gate { Lane }
+import ./resort { LiftId, RunId, StationId }
+
+pub type Place =
+  | station(StationId)
+  | queue(LiftId, Lane)
+  | chair(LiftId)
+  | run(RunId)
+  | home
+  | stranded(StationId)
+
+// A chair leaves after its riders have moved onto it.
+pub type Event = moved(Guest, Place) | chair_left(Departure)
+
+pub data Departure { lift: LiftId, riders: Int, left_waiting: Int }
