@@ -1,5 +1,6 @@
+import ./audit { audit }
 import ./resort { Abilities, SizeShare, Stay, Wave }
-import ./samples { at, valley }
+import ./samples { at, random_resort, valley }
 
 // Everyone is in a party of the same size, arrives at the same time and skis at the map's speed.
 fn uniform(guests: u16, party_size: u8, arrives: Int, ability: Abilities) -> Resort {
@@ -63,4 +64,40 @@ fn stranded_with_sign_delay(delay_minutes: u8) -> Int {
 
 test "stale signs send guests into a queue that won't clear before closing" {
   expect stranded_with_sign_delay(0) == 0 and stranded_with_sign_delay(25) > 0
+}
+
+fn recorded(sample: Resort, plan: Plan, seed: Int) -> (Crowd, List<(Int, Event)>) {
+  var log = List<(Int, Event)>()
+  drawn = simulate_day(PisteMap(sample), plan, seed, (time, event) => log.push((time, event)))
+  (drawn, log)
+}
+
+test "every rule holds all day at awkward resorts" {
+  set_time_limit(120s)
+  var stranded = 0, in_singles = 0, late_riders = 0
+  for seed in 0..400 {
+    sample = random_resort(seed)
+    (drawn, log) = recorded(sample, sample.plans[0], seed)
+    audit(sample, sample.plans[0], drawn, log)
+    for (time, event) in log {
+      match event {
+        :moved(_, :stranded(_)) => stranded += 1
+        :moved(_, :queue(_, :singles)) => in_singles += 1
+        :moved(_, :chair(lift)) if time >= sample.lifts[lift].closes => late_riders += 1
+        else => {}
+      }
+    }
+  }
+
+  // The audit would show little if these never happened.
+  expect stranded > 100 and in_singles > 100 and late_riders > 100
+}
+
+test "a seed repeats its day, and brings the same guests under each plan" {
+  sample = valley()
+  (drawn, log) = recorded(sample, sample.plans[0], 7)
+  (other_drawn, other_log) = recorded(sample, sample.plans[1], 7)
+  expect recorded(sample, sample.plans[0], 7) == (drawn, log)
+  expect other_drawn == drawn and other_log != log
+  expect recorded(sample, sample.plans[0], 8).0 != drawn
 }

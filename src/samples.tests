@@ -1,5 +1,7 @@
 // Resorts that several modules' tests use.
-import ./resort { LiftId, Resort, StationId }
+import random { Rng }
+import ./resort { Gate, Level, Lift, LiftId, Plan, Resort, Run, SizeShare, Station, StationId }
+import ./resort { Stay, Wave }
 import ./resort_file
 
 // One lift up from the village, and a bowl behind the peak that only a second lift leads out of.
@@ -54,4 +56,68 @@ pub fn lift(resort: Resort, name: Str) -> LiftId {
     resort.lifts,
     resort.lifts.find_where(each => each.name == name) else panic("no {name}"),
   )
+}
+
+// Makes a small, awkward resort, which may have dead ends, parallel runs and lifts that go
+// downhill.
+pub fn random_resort(seed: Int) -> Resort {
+  var rng = random.new(seed), made = valley()
+  made.stations = List.filled_by(rng.between(2, 5), i => Station { name: "s{i}", altitude: i })
+  made.lifts = List.filled_by(rng.between(1, 5), i => random_lift("l{i}", made, edit rng))
+  made.runs = List.filled_by(rng.between(0, 8), i => random_run("r{i}", made, edit rng))
+  made.arrivals = List.filled_by(2, _ => Wave {
+    station: made.lifts[rng.below(made.lifts.size)].bottom,
+    starts: at(9, 0),
+    ends: at(9, rng.below(60)),
+    guests: rng.below(60),
+  })
+
+  made.guests.party_sizes = List.filled_by(3, _ => SizeShare { size: rng.between(1, 7), share: 1 })
+  made.guests.singles_percent = 50
+  made.guests.stay_minutes = Stay { shortest: 0, longest: 240 }
+  made.guests.speed_spread_percent = rng.below(100)
+  made.guests.margin_minutes = rng.below(5)
+  made.signs.delay_minutes = rng.below(30)
+
+  var gates = SideTable<LiftId, Gate>.filled(made.lifts, Gate {})
+  for id: LiftId, _ in made.lifts { gates[id] = random_gate(edit rng) }
+  made.plans = [Plan { name: "random", gates }]
+  made
+}
+
+// Returns two stations, the lower one first.
+fn random_pair(made: Resort, edit rng: Rng) -> (StationId, StationId) {
+  high = rng.between(1, made.stations.size - 1)
+  (StationId.at(made.stations, rng.below(high)), StationId.at(made.stations, high))
+}
+
+fn random_lift(name: Str, made: Resort, edit rng: Rng) -> Lift {
+  (low, high) = random_pair(made, edit rng)
+  (bottom, top) = if rng.chance(0.85) { (low, high) } else { (high, low) }
+  opens = at(9, rng.below(45))
+  Lift {
+    name,
+    bottom,
+    top,
+    seats: rng.between(1, 6),
+    chairs_per_hour: rng.between(5, 100),
+    ride_seconds: rng.between(6, 400),
+    opens,
+    closes: opens + 60 * rng.between(1, 120),
+  }
+}
+
+fn random_run(name: Str, made: Resort, edit rng: Rng) -> Run {
+  (bottom, top) = random_pair(made, edit rng)
+  Run { name, top, bottom, level: Level.all[rng.below(3)], seconds: rng.between(6, 600) }
+}
+
+fn random_gate(edit rng: Rng) -> Gate {
+  singles_lane = rng.chance(0.6)
+  has_turns = singles_lane and rng.chance(0.5)
+  Gate {
+    look_ahead: rng.below(4),
+    singles_lane,
+    singles_first_every: if has_turns { rng.between(1, 4) } else { none },
+  }
 }
