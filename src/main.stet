@@ -2,16 +2,26 @@
 import cli
 import io
 import system
-import ./resort { Resort }
+import ./day { simulate_day }
+import ./journal
+import ./piste_map { PisteMap }
+import ./resort { Plan, Resort }
 import ./resort_file
 
 // Simulates a day at a ski resort, to see whether gate rules fill chairs or merely move the queues.
 data Options { command: Command }
 
 type Command =
-  | check(file: cli.File)  // look for mistakes in a resort file
+  | check(file: cli.File)          // look for mistakes in a resort file
+  | moves(file: cli.File, OneDay)  // list every move of every guest in one day, as CSV
+
+data OneDay {
+  plan: Text?,    // the gate plan to use, if not the file's first
+  seed: u64 = 1,  // which day's guests to draw
+}
 
 Options is cli.Cli { command as "COMMAND" }
+OneDay is cli.Cli { plan as "--plan NAME", seed as "--seed N" }
 
 data BadInput { message: Text }
 
@@ -30,9 +40,26 @@ fn print_outline(resort: Resort) {
   Console.print("{resort.name}: {parts.join(", ")}")
 }
 
+fn chosen_plan(resort: Resort, options: OneDay) -> Plan {
+  name = options.plan else return resort.plans[0]
+  resort.plan_named(name) else {
+    names = resort.plans.map(plan => plan.name).join(", ")
+    fail BadInput { message: "there's no plan named \"{name}\". The file has: {names}" }
+  }
+}
+
+fn print_moves(resort: Resort, options: OneDay) {
+  plan = chosen_plan(resort, options)
+  Console.print(journal.header)
+  _ = simulate_day(PisteMap(resort), plan, options.seed, (time, event) => {
+    if event is :moved(guest, place) { Console.print(journal.row(resort, time, guest, place)) }
+  })
+}
+
 fn execute(command: Command) {
   match command {
     :check(file) => print_outline(load(file))
+    :moves(file, options) => print_moves(load(file), options)
   }
 }
 

@@ -1,5 +1,5 @@
 // These tests run the real main on a simulated machine.
-import server/scenarios { CommandResult, run_command }
+import server/scenarios { CommandResult, run_command, write_file }
 import ./samples { valley_json }
 
 fn with_tool(scene: fn()) {
@@ -19,5 +19,43 @@ test "check outlines a good file, and says what's wrong with a bad one" with sce
     expect run_command("check broken.json")
       == refusal(`broken.json: run "Gully" doesn't go downhill`)
     expect run_command("check x") == refusal("x: no such file or folder")
+  })
+}
+
+// Three beginners arrive together, ride once and ski home at the map's speed.
+fn one_lap() -> Text {
+  valley_json
+    .replace(`"until": "09:20", "guests": 100`, `"until": "08:50", "guests": 3`)
+    .replace(`{"size": 1, "share": 1}, `, "")
+    .replace(`"blue": 1, "red": 1, "black": 2}`, `"blue": 1}, "speed_spread_percent": 0, STAY`)
+    .replace("STAY", `"stay_minutes": {"shortest": 20, "longest": 20}`)
+}
+
+test "moves lists where each guest goes, and quotes a name that needs it" with scenarios {
+  with_tool(() => {
+    write_file("lap.json", one_lap().replace("Road", "Road, lower"))
+    lines = run_command("moves lap.json").stdout.lines().map(line => "{line}")
+    expect lines[0] == "time,guest,party,ability,place,name" and lines.size == 1 + 3 * 7
+    expect lines.filter(line => line.contains(",2,1,")) == [
+      "08:50:00,2,1,blue,station,Village",
+      "08:50:00,2,1,blue,main lane,Front",
+      "09:00:00,2,1,blue,chair,Front",
+      "09:05:00,2,1,blue,station,Peak",
+      `09:05:00,2,1,blue,run,"Road, lower"`,
+      "09:25:00,2,1,blue,station,Village",
+      "09:25:00,2,1,blue,home,",
+    ]
+  })
+}
+
+test "the plan and the seed can be chosen" with scenarios {
+  with_tool(() => {
+    usual = run_command("moves valley.json")
+    expect run_command("moves valley.json --plan today --seed 1") == usual
+    expect run_command("moves valley.json --seed 2").stdout != usual.stdout
+    expect not usual.stdout.contains("singles lane")
+    expect run_command("moves valley.json --plan fill").stdout.contains("singles lane,Back")
+    expect run_command("moves valley.json --plan x")
+      == refusal(`there's no plan named "x". The file has: today, fill`)
   })
 }
