@@ -1,0 +1,93 @@
+// Adds up a day's events.
+import ./crowd { Crowd, Guest }
+import ./day { simulate_day }
+import ./events { Departure, Event, Place }
+import ./gate { Lane }
+import ./piste_map { PisteMap }
+import ./resort { LiftId, Plan, Resort, StationId }
+
+pub data Tally {
+  lifts: SideTable<LiftId, LiftTally>,
+  rides_by_guest: List<Int> = [],
+  stranded: List<Stranding> = [],
+  crowd: Crowd = Crowd {},
+}
+
+pub data LiftTally {
+  chairs: Int = 0,
+  riders: Int = 0,
+  empty_seats: Int = 0,
+  // The empty seats that someone who was left waiting could have had.
+  wasted_seats: Int = 0,
+  waits: List<Wait> = [],
+}
+
+// One skier's time in a queue. Leaving out those who were turned away would hide the worst lanes.
+pub data Wait { lane: Lane, began: Int, seconds: Int, was_turned_away: Bool }
+
+pub data Stranding { guest: Guest, station: StationId, time: Int }
+
+type Counter { resort: read Resort, tally: Tally, queued_by_guest: List<Queued?> = [] }
+data Queued { lift: LiftId, lane: Lane, since: Int }
+
+pub fn tally_day(map: PisteMap, plan: Plan, seed: i128) -> Tally {
+  var counter = Counter(map.resort)
+  drawn = simulate_day(map, plan, seed, (time, event) => counter.see(time, event))
+  counter.tally.crowd = drawn
+  take counter.tally
+}
+
+// Returns the figures for the whole resort, as if it had one lift.
+pub fn Tally.all_lifts(self, resort: Resort) -> LiftTally {
+  var total = LiftTally {}
+  for id: LiftId, _ in resort.lifts {
+    lift = @lifts[id]
+    total.chairs += lift.chairs
+    total.riders += lift.riders
+    total.empty_seats += lift.empty_seats
+    total.wasted_seats += lift.wasted_seats
+    total.waits.extend(lift.waits)
+  }
+
+  total
+}
+
+fn Counter.new(resort: Resort) -> Counter {
+  lifts = SideTable<LiftId, LiftTally>.filled(resort.lifts, LiftTally {})
+  Counter { resort, tally: Tally { lifts } }
+}
+
+fn Counter.see(edit self, time: Int, event: Event) {
+  match event {
+    :moved(guest, place) => @see_move(time, guest, place)
+    :chair_left(departure) => @see_chair(departure)
+  }
+}
+
+fn Counter.see_move(edit self, time: Int, guest: Guest, place: Place) {
+  @queued_by_guest.grow_to(guest.id + 1, none)
+  @tally.rides_by_guest.grow_to(guest.id + 1, 0)
+  if @queued_by_guest[guest.id].take() is some(queued) {
+    // No gate rule can shorten the time before a lift opens, so that isn't counted.
+    began = max(queued.since, @resort.lifts[queued.lift].opens)
+    was_turned_away = place is not :chair(_)
+    wait = Wait { lane: queued.lane, began, seconds: time - began, was_turned_away }
+    @tally.lifts[queued.lift].waits.push(wait)
+  }
+
+  match place {
+    :queue(lift, lane) => @queued_by_guest[guest.id] = Queued { lift, lane, since: time }
+    :chair(_) => @tally.rides_by_guest[guest.id] += 1
+    :stranded(station) => @tally.stranded.push(Stranding { guest, station, time })
+    :station(_) | :run(_) | :home => {}
+  }
+}
+
+fn Counter.see_chair(edit self, departure: Departure) {
+  empty = @resort.lifts[departure.lift].seats - departure.riders
+  edit lift = @tally.lifts[departure.lift]
+  lift.chairs += 1
+  lift.riders += departure.riders
+  lift.empty_seats += empty
+  lift.wasted_seats += min(empty, departure.left_waiting)
+}
