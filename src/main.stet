@@ -3,15 +3,18 @@ import cli
 import io
 import system
 import ./day { simulate_day }
+import ./day_report { day_report }
 import ./journal
 import ./piste_map { PisteMap }
 import ./resort { Plan, Resort }
 import ./resort_file
+import ./tally { tally_day }
 
 // Simulates a day at a ski resort, to see whether gate rules fill chairs or merely move the queues.
 data Options { command: Command }
 
 type Command =
+  | day(file: cli.File, OneDay)    // report on one day under one plan
   | check(file: cli.File)          // look for mistakes in a resort file
   | moves(file: cli.File, OneDay)  // list every move of every guest in one day, as CSV
 
@@ -48,6 +51,12 @@ fn chosen_plan(resort: Resort, options: OneDay) -> Plan {
   }
 }
 
+fn print_day(resort: Resort, options: OneDay) {
+  plan = chosen_plan(resort, options)
+  tally = tally_day(PisteMap(resort), plan, options.seed)
+  Console.print(day_report(resort, plan, options.seed, tally).trim_end())
+}
+
 fn print_moves(resort: Resort, options: OneDay) {
   plan = chosen_plan(resort, options)
   Console.print(journal.header)
@@ -58,6 +67,7 @@ fn print_moves(resort: Resort, options: OneDay) {
 
 fn execute(command: Command) {
   match command {
+    :day(file, options) => print_day(load(file), options)
     :check(file) => print_outline(load(file))
     :moves(file, options) => print_moves(load(file), options)
   }

@@ -2,6 +2,10 @@
 import server/scenarios { CommandResult, run_command, write_file }
 import ./samples { valley_json }
 
+const short_day: [u8] = embed "../test/data/short-day.json"
+const short_day_report: Str = embed "../test/data/short-day.txt"
+const empty_resort: [u8] = embed "../test/data/empty.json"
+
 fn with_tool(scene: fn()) {
   broken = valley_json.replace("1500", "2500")
   files: [(Str, [u8])] = [("valley.json", valley_json), ("broken.json", broken)]
@@ -57,5 +61,22 @@ test "the plan and the seed can be chosen" with scenarios {
     expect run_command("moves valley.json --plan fill").stdout.contains("singles lane,Back")
     expect run_command("moves valley.json --plan x")
       == refusal(`there's no plan named "x". The file has: today, fill`)
+  })
+}
+
+// Three pairs start at the top, and ski down for a lift that closes after two chairs. The first two
+// pairs wait 0 and 1 minutes, and the third is turned away after 2.
+test "day reports the seats, waits, rides and stranded guests" with scenarios {
+  with_tool(() => {
+    write_file("short.json", short_day)
+    expect run_command("day short.json") == CommandResult { stdout: short_day_report }
+  })
+}
+
+test "a resort with no lifts, runs or guests has an empty report" with scenarios {
+  with_tool(() => {
+    write_file("empty.json", empty_resort)
+    result = run_command("day empty.json")
+    expect result.exit_code == 0 and result.stdout.ends_with("\nNobody was stranded.\n")
   })
 }
