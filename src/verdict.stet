@@ -1,0 +1,58 @@
+// Judges whether a plan fills chairs or merely moves the queues, allowing for the luck of the day.
+
+pub type Trend = falls | unclear | rises
+
+// How a plan differs from the baseline. The lists name the lifts whose mean wait clearly changed.
+pub data Effects { wasted_seats: Trend, wait: Trend, shorter: List<Text>, longer: List<Text> }
+
+// Takes one figure's change on each day, and says whether it's more than luck, by a paired t-test.
+pub fn trend(changes: [F64]) -> Trend {
+  require changes.size >= 2
+
+  days = F64(changes.size)
+  mean = changes.sum() / days
+  variance = changes.sum(change => (change - mean).powi(2)) / (days - 1.0)
+  if mean.abs() <= critical_t(changes.size) * (variance / days).sqrt() { return :unclear }
+  if mean < 0.0 { :falls } else { :rises }
+}
+
+// Student's t for 99% confidence, two-sided. A range has the strictest value of its days.
+table critical_t(days: Int) -> F64 {
+  2       => 63.66
+  3       => 9.93
+  4       => 5.85
+  5       => 4.61
+  6       => 4.04
+  7       => 3.71
+  8       => 3.50
+  9       => 3.36
+  10..=14 => 3.25
+  15..=29 => 2.98
+  else    => 2.76
+}
+
+pub fn verdict(plan: Str, effects: Effects) -> Text {
+  queues =
+    queue_verdict(effects.wait, not effects.shorter.is_empty(), not effects.longer.is_empty())
+  var text = "{plan}: {seat_verdict(effects.wasted_seats)} {queues}\n"
+  for (change, lifts) in [("Shorter", effects.shorter), ("Longer", effects.longer)] {
+    if not lifts.is_empty() { text.add("  {change} waits at {lifts.join(", ")}\n") }
+  }
+
+  text
+}
+
+table seat_verdict(wasted_seats: Trend) -> Str {
+  :falls   => "Fills chairs."
+  :unclear => "Doesn't clearly fill chairs."
+  :rises   => "Wastes more seats."
+}
+
+table queue_verdict(overall: Trend, any_shorter: Bool, any_longer: Bool) -> Str {
+  :falls   | _     | false => "Shortens the queues."
+  :falls   | _     | true  => "Shortens the queues overall, but moves some of them."
+  :unclear | true  | true  => "Merely moves the queues."
+  :unclear | false | false => "Makes no clear difference to the queues."
+  :unclear | _     | _     => "Changes some queues, but not clearly the overall wait."
+  :rises   | _     | _     => "Lengthens the queues overall."
+}

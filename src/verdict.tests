@@ -1,0 +1,25 @@
+import random
+
+test "a steady change counts, and one that's lost in the noise doesn't" {
+  expect trend([-3.0, -3.2, -2.9, -3.1]) == :falls and trend([2.0, 2.0]) == :rises
+  expect trend([-3.0, 2.0, -4.0, -1.0]) == :unclear and trend([0.0, 0.0]) == :unclear
+}
+
+test "luck alone is taken for a change about once in a hundred times" {
+  days = each(2, 3, 5, 10, 15, 30)
+  var rng = random.new(days), false_alarms = 0
+  for _ in 0..10_000 {
+    if trend(List.filled_by(days, _ => rng.normal())) != :unclear { false_alarms += 1 }
+  }
+
+  expect 70 <= false_alarms <= 130
+}
+
+test "a verdict says where the queues went" {
+  moved = Effects { wasted_seats: :falls, wait: :unclear, shorter: ["A"], longer: ["B", "C"] }
+  expect verdict("p", moved)
+    == "p: Fills chairs. Merely moves the queues.\n  Shorter waits at A\n  Longer waits at B, C\n"
+  expect verdict("p", Effects { ..moved, wait: :falls }).contains("overall, but moves some")
+  expect verdict("p", Effects { ..moved, wait: :falls, longer: [] })
+    == "p: Fills chairs. Shortens the queues.\n  Shorter waits at A\n"
+}
