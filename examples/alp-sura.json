@@ -15,7 +15,7 @@
     { "name": "Hornlift", "from": "Sattel", "to": "Horn", "seats": 4,
       "chairs_per_hour": 240, "minutes": 6.5, "opens": "09:00", "closes": "15:45" },
     { "name": "Seelift", "from": "Seeboden", "to": "Sattel", "seats": 2,
-      "chairs_per_hour": 400, "minutes": 9, "opens": "09:00", "closes": "16:00" }
+      "chairs_per_hour": 400, "minutes": 9, "opens": "09:00", "closes": "15:30" }
   ],
   "runs": [
     { "name": "Waldweg", "from": "Mittelalp", "to": "Dorf", "level": "blue", "minutes": 14 },

@@ -1,12 +1,13 @@
-// The command line. Everything that it calls is free of input and output.
+// The command line. No other module reads a file or prints.
 import cli
 import io
 import system
+import ./comparison { compare }
 import ./day { simulate_day }
 import ./day_report { day_report }
 import ./journal
 import ./piste_map { PisteMap }
-import ./resort { Plan, Resort }
+import ./resort { Plan, Positive, Resort }
 import ./resort_file
 import ./tally { tally_day }
 
@@ -14,9 +15,15 @@ import ./tally { tally_day }
 data Options { command: Command }
 
 type Command =
-  | day(file: cli.File, OneDay)    // report on one day under one plan
-  | check(file: cli.File)          // look for mistakes in a resort file
-  | moves(file: cli.File, OneDay)  // list every move of every guest in one day, as CSV
+  | compare(file: cli.File, Trial)  // try every plan on the same days, and judge each
+  | day(file: cli.File, OneDay)     // report on one day under one plan
+  | check(file: cli.File)           // look for mistakes in a resort file
+  | moves(file: cli.File, OneDay)   // list every move of every guest in one day, as CSV
+
+data Trial {
+  days: Positive = 10,  // how many days to simulate under each plan
+  seed: u64 = 1,        // the first day's seed
+}
 
 data OneDay {
   plan: Text?,    // the gate plan to use, if not the file's first
@@ -24,6 +31,7 @@ data OneDay {
 }
 
 Options is cli.Cli { command as "COMMAND" }
+Trial is cli.Cli { days as "--days N", seed as "--seed N" }
 OneDay is cli.Cli { plan as "--plan NAME", seed as "--seed N" }
 
 data BadInput { message: Text }
@@ -67,6 +75,7 @@ fn print_moves(resort: Resort, options: OneDay) {
 
 fn execute(command: Command) {
   match command {
+    :compare(file, trial) => Console.print(compare(load(file), trial.seed, trial.days).trim_end())
     :day(file, options) => print_day(load(file), options)
     :check(file) => print_outline(load(file))
     :moves(file, options) => print_moves(load(file), options)

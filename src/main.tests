@@ -4,6 +4,7 @@ import ./samples { valley_json }
 
 const short_day: [u8] = embed "../test/data/short-day.json"
 const short_day_report: Str = embed "../test/data/short-day.txt"
+const short_day_compared: Str = embed "../test/data/short-day-compared.txt"
 const empty_resort: [u8] = embed "../test/data/empty.json"
 
 fn with_tool(scene: fn()) {
@@ -78,5 +79,18 @@ test "a resort with no lifts, runs or guests has an empty report" with scenarios
     write_file("empty.json", empty_resort)
     result = run_command("day empty.json")
     expect result.exit_code == 0 and result.stdout.ends_with("\nNobody was stranded.\n")
+    expect run_command("compare empty.json").stdout
+      .ends_with("no clear difference to the queues.\n")
+  })
+}
+
+// With shared chairs, two pairs ride at once and the third after a minute.
+test "compare sets the plans side by side, and needs two days for a verdict" with scenarios {
+  with_tool(() => {
+    write_file("short.json", short_day)
+    expect run_command("compare short.json --days 3")
+      == CommandResult { stdout: short_day_compared }
+    expect run_command("compare short.json --days 1").stdout.ends_with("two plans and two days.\n")
+    expect run_command("compare short.json --days 0").exit_code == 2
   })
 }

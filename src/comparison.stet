@@ -1,0 +1,137 @@
+// Runs every plan on the same days, and sets them beside the first.
+import cores
+import ./piste_map { PisteMap }
+import ./resort { LiftId, Plan, Positive, Resort }
+import ./tally { LiftTally, tally_day }
+import ./verdict { Effects, Trend, trend, verdict }
+import ./wording { labeled, percent, ratio, section }
+
+// What's kept of one day, since a whole Tally for each would be large.
+data Outcome {
+  guests: Int,
+  stranded: Int,
+  riders: Int,
+  empty_seats: Int,
+  wasted_seats: Int,
+  waiting: Waiting,
+  waiting_by_lift: List<Waiting>,
+}
+
+data Waiting { seconds: Int, waits: Int }
+
+// One plan's outcome on each day.
+data Trial { plan: Text, days: List<Outcome> }
+
+// The days have consecutive seeds, so the day command can show any one of them in full.
+pub fn compare(resort: Resort, first_seed: u64, days: Positive) -> Text {
+  map = PisteMap(resort)
+  seeds = List.filled_by(days, day => i128(first_seed) + day)
+  trials = resort.plans.map(plan => Trial {
+    plan: plan.name,
+    days: cores.map(seeds, seed => outcome(map, plan, seed)),
+  })
+
+  "{resort.name}: {days.with_noun("day", "days")} from seed {first_seed}, "
+    + "with the same guests under each plan\n"
+    + overview(trials)
+    + waits_by_lift(resort, trials)
+    + verdicts(resort, trials)
+}
+
+fn outcome(map: PisteMap, plan: Plan, seed: i128) -> Outcome {
+  tally = tally_day(map, plan, seed)
+  total = tally.all_lifts(map.resort)
+  var waiting_by_lift = List<Waiting>()
+  for id: LiftId, _ in map.resort.lifts { waiting_by_lift.push(waiting_at(tally.lifts[id])) }
+  Outcome {
+    guests: tally.crowd.guests.size,
+    stranded: tally.stranded.size,
+    riders: total.riders,
+    empty_seats: total.empty_seats,
+    wasted_seats: total.wasted_seats,
+    waiting: waiting_at(total),
+    waiting_by_lift,
+  }
+}
+
+fn waiting_at(lift: LiftTally) -> Waiting {
+  Waiting { seconds: lift.waits.sum(wait => wait.seconds), waits: lift.waits.size }
+}
+
+fn overview(trials: [Trial]) -> Text {
+  var rows: List<List<Text>> = [
+    ["Plan", "Filled", "Empty seats", "Wasted seats", "Wait", "Rides per guest", "Stranded"],
+  ]
+  for Trial { plan, days } in trials {
+    riders = days.sum(day => day.riders)
+    empty_seats = days.sum(day => day.empty_seats)
+    rows.push([
+      plan,
+      percent(riders, riders + empty_seats),
+      rounded_mean(empty_seats, days.size),
+      rounded_mean(days.sum(day => day.wasted_seats), days.size),
+      mean_minutes(days.map(day => day.waiting)),
+      ratio(riders, days.sum(day => day.guests)),
+      ratio(days.sum(day => day.stranded), days.size),
+    ])
+  }
+
+  section("An average day (a wasted seat left empty while someone was waiting)", rows)
+}
+
+fn waits_by_lift(resort: Resort, trials: [Trial]) -> Text {
+  var rows: List<List<Text>> = [labeled("Lift", trials.map(trial => trial.plan))]
+  for at, lift in resort.lifts {
+    means = trials.map(trial => mean_minutes(trial.days.map(day => day.waiting_by_lift[at])))
+    rows.push(labeled(lift.name, means))
+  }
+
+  section("Mean wait, in minutes", rows)
+}
+
+fn verdicts(resort: Resort, trials: [Trial]) -> Text {
+  baseline = trials[0]
+  if trials.size < 2 or baseline.days.size < 2 {
+    return "\nA verdict takes at least two plans and two days.\n"
+  }
+
+  var text = "\nCompared with \"{baseline.plan}\"\n"
+  for trial in trials[1..] {
+    text.add(verdict(trial.plan, effects(resort, baseline, trial)))
+  }
+
+  text
+}
+
+fn effects(resort: Resort, baseline: Trial, trial: Trial) -> Effects {
+  var shorter = List<Text>(), longer = List<Text>()
+  for at, lift in resort.lifts {
+    match trend_of(baseline, trial, day => day.waiting_by_lift[at].mean()) {
+      :falls => shorter.push(lift.name)
+      :rises => longer.push(lift.name)
+      :unclear => {}
+    }
+  }
+
+  Effects {
+    wasted_seats: trend_of(baseline, trial, day => F64(day.wasted_seats)),
+    wait: trend_of(baseline, trial, day => day.waiting.mean()),
+    shorter,
+    longer,
+  }
+}
+
+fn trend_of(baseline: Trial, trial: Trial, figure: fn(Outcome) -> F64) -> Trend {
+  trend(List.filled_by(trial.days.size, at => figure(trial.days[at]) - figure(baseline.days[at])))
+}
+
+// A lift that nobody came to had no queue.
+fn Waiting.mean(self) -> F64 {
+  if @waits == 0 { 0.0 } else { F64(@seconds) / F64(@waits) }
+}
+
+fn mean_minutes(days: [Waiting]) -> Text {
+  ratio(days.sum(day => day.seconds), 60 * days.sum(day => day.waits))
+}
+
+fn rounded_mean(total: Int, days: Int) -> Text { ((total + days / 2) / days).with_commas() }
