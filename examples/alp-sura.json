@@ -37,7 +37,9 @@
       { "size": 4, "share": 17 }, { "size": 5, "share": 7 }, { "size": 8, "share": 3 }
     ],
     "abilities": { "blue": 25, "red": 50, "black": 25 },
-    "singles_percent": 30
+    "singles_percent": 30,
+    "whim_minutes": 12,
+    "margin_minutes": 20
   },
   "signs": { "refresh_minutes": 1, "delay_minutes": 5 },
   "plans": [

@@ -22,6 +22,14 @@ data Waiting { seconds: Int, waits: Int }
 // One plan's outcome on each day.
 data Trial { plan: Text, days: List<Outcome> }
 
+// A change only matters if it reaches both this share of the baseline's figure and this amount.
+// Otherwise a queue that has just moved would be judged by a steady difference of a few seconds.
+data Threshold { share: F64 = 0.0, amount: F64 = 0.0 }
+
+const wait_threshold = Threshold { share: 0.1, amount: 15.0 }
+const riders_threshold = Threshold { share: 0.02 }
+const stranded_threshold = Threshold {}
+
 // The days have consecutive seeds, so the day command can show any one of them in full.
 pub fn compare(resort: Resort, first_seed: u64, days: Positive) -> Text {
   map = PisteMap(resort)
@@ -106,7 +114,7 @@ fn verdicts(resort: Resort, trials: [Trial]) -> Text {
 fn effects(resort: Resort, baseline: Trial, trial: Trial) -> Effects {
   var shorter = List<Text>(), longer = List<Text>()
   for at, lift in resort.lifts {
-    match trend_of(baseline, trial, day => day.waiting_by_lift[at].mean()) {
+    match trend_of(baseline, trial, wait_threshold, day => day.waiting_by_lift[at].mean()) {
       :falls => shorter.push(lift.name)
       :rises => longer.push(lift.name)
       :unclear => {}
@@ -114,15 +122,23 @@ fn effects(resort: Resort, baseline: Trial, trial: Trial) -> Effects {
   }
 
   Effects {
-    wasted_seats: trend_of(baseline, trial, day => F64(day.wasted_seats)),
-    wait: trend_of(baseline, trial, day => day.waiting.mean()),
+    riders: trend_of(baseline, trial, riders_threshold, day => F64(day.riders)),
+    wait: trend_of(baseline, trial, wait_threshold, day => day.waiting.mean()),
+    stranded: trend_of(baseline, trial, stranded_threshold, day => F64(day.stranded)),
     shorter,
     longer,
   }
 }
 
-fn trend_of(baseline: Trial, trial: Trial, figure: fn(Outcome) -> F64) -> Trend {
-  trend(List.filled_by(trial.days.size, at => figure(trial.days[at]) - figure(baseline.days[at])))
+fn trend_of(
+  baseline: Trial,
+  trial: Trial,
+  threshold: Threshold,
+  figure: fn(Outcome) -> F64,
+) -> Trend {
+  (before, after) = (baseline.days.map(figure), trial.days.map(figure))
+  least = max(threshold.amount, threshold.share * before.sum() / F64(before.size))
+  trend(List.filled_by(before.size, day => after[day] - before[day]), least)
 }
 
 // A lift that nobody came to had no queue.

@@ -3,16 +3,24 @@
 pub type Trend = falls | unclear | rises
 
 // How a plan differs from the baseline. The lists name the lifts whose mean wait clearly changed.
-pub data Effects { wasted_seats: Trend, wait: Trend, shorter: List<Text>, longer: List<Text> }
+pub data Effects {
+  riders: Trend,
+  wait: Trend,
+  stranded: Trend,
+  shorter: List<Text>,
+  longer: List<Text>,
+}
 
-// Takes one figure's change on each day, and says whether it's more than luck, by a paired t-test.
-pub fn trend(changes: [F64]) -> Trend {
+// Takes one figure's change on each day. Their mean counts if it's at least `least`, and is more
+// than luck by a paired t-test.
+pub fn trend(changes: [F64], least: F64 = 0.0) -> Trend {
   require changes.size >= 2
 
   days = F64(changes.size)
   mean = changes.sum() / days
   variance = changes.sum(change => (change - mean).powi(2)) / (days - 1.0)
-  if mean.abs() <= critical_t(changes.size) * (variance / days).sqrt() { return :unclear }
+  luck = critical_t(changes.size) * (variance / days).sqrt()
+  if mean.abs() < least or mean.abs() <= luck { return :unclear }
   if mean < 0.0 { :falls } else { :rises }
 }
 
@@ -34,18 +42,24 @@ table critical_t(days: Int) -> F64 {
 pub fn verdict(plan: Str, effects: Effects) -> Text {
   queues =
     queue_verdict(effects.wait, not effects.shorter.is_empty(), not effects.longer.is_empty())
-  var text = "{plan}: {seat_verdict(effects.wasted_seats)} {queues}\n"
+  var text = "{plan}: {seat_verdict(effects.riders)} {queues}\n"
   for (change, lifts) in [("Shorter", effects.shorter), ("Longer", effects.longer)] {
     if not lifts.is_empty() { text.add("  {change} waits at {lifts.join(", ")}\n") }
+  }
+
+  match effects.stranded {
+    :falls => text.add("  Fewer guests are stranded\n")
+    :rises => text.add("  More guests are stranded\n")
+    :unclear => {}
   }
 
   text
 }
 
-table seat_verdict(wasted_seats: Trend) -> Str {
-  :falls   => "Fills chairs."
+table seat_verdict(riders: Trend) -> Str {
+  :rises   => "Fills chairs."
   :unclear => "Doesn't clearly fill chairs."
-  :rises   => "Wastes more seats."
+  :falls   => "Leaves chairs emptier."
 }
 
 table queue_verdict(overall: Trend, any_shorter: Bool, any_longer: Bool) -> Str {

@@ -5,6 +5,10 @@ test "a steady change counts, and one that's lost in the noise doesn't" {
   expect trend([-3.0, 2.0, -4.0, -1.0]) == :unclear and trend([0.0, 0.0]) == :unclear
 }
 
+test "a steady change that's too small to matter doesn't count" {
+  expect trend([2.0, 2.0], least: 2.5) == :unclear and trend([-3.0, -3.0], least: 2.5) == :falls
+}
+
 test "luck alone is taken for a change about once in a hundred times" {
   days = each(2, 3, 5, 10, 15, 30)
   var rng = random.new(days), false_alarms = 0
@@ -16,10 +20,18 @@ test "luck alone is taken for a change about once in a hundred times" {
 }
 
 test "a verdict says where the queues went" {
-  moved = Effects { wasted_seats: :falls, wait: :unclear, shorter: ["A"], longer: ["B", "C"] }
+  moved = Effects {
+    riders: :rises,
+    wait: :unclear,
+    stranded: :unclear,
+    shorter: ["A"],
+    longer: ["B", "C"],
+  }
+
   expect verdict("p", moved)
     == "p: Fills chairs. Merely moves the queues.\n  Shorter waits at A\n  Longer waits at B, C\n"
   expect verdict("p", Effects { ..moved, wait: :falls }).contains("overall, but moves some")
   expect verdict("p", Effects { ..moved, wait: :falls, longer: [] })
     == "p: Fills chairs. Shortens the queues.\n  Shorter waits at A\n"
+  expect verdict("p", Effects { ..moved, stranded: :rises }).ends_with("More guests are stranded\n")
 }

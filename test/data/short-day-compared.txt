@@ -12,3 +12,4 @@ Quad    1.0    0.3
 Compared with "today"
 share: Fills chairs. Shortens the queues.
   Shorter waits at Quad
+  Fewer guests are stranded
