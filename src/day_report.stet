@@ -1,7 +1,7 @@
 // The report on one day under one plan.
 import ./gate { Lane }
-import ./resort { Level, LiftId, Plan, Resort, seconds_per_hour }
-import ./tally { LiftTally, Tally, Wait }
+import ./resort { Level, LiftId, Plan, Resort, StationId, seconds_per_hour }
+import ./tally { LiftTally, Stranding, Tally, Wait }
 import ./wording { clock, labeled, percent, ratio, section }
 
 data NamedLift { name: Str, figures: read LiftTally }
@@ -103,20 +103,26 @@ fn rides_row(label: Str, counts: [Int]) -> List<Text> {
 fn stranded(resort: Resort, tally: Tally) -> Text {
   if tally.stranded.is_empty() { return "\nNobody was stranded.\n" }
 
-  var rows: List<List<Text>> = [["Time", "At", "Bound for", "Party", "Guests"]]
-  for friends in tally.stranded.chunks_by(stranding => stranding.guest.party) {
-    party = tally.crowd.parties[friends[0].guest.party]
+  var by_journey = Map<(StationId, StationId), List<Stranding>>()
+  for stranding in tally.stranded {
+    home = tally.crowd.parties[stranding.guest.party].home
+    by_journey.get_or_insert((stranding.station, home), []).push(stranding)
+  }
+
+  var rows: List<List<Text>> = [["At", "Bound for", "Guests", "Parties", "First", "Last"]]
+  for (station, home), stuck in by_journey {
     rows.push([
-      clock(friends[0].time),
-      resort.stations[friends[0].station].name,
-      resort.stations[party.home].name,
-      "{party.id + 1}",
-      "{friends.size}",
+      resort.stations[station].name,
+      resort.stations[home].name,
+      stuck.size.with_commas(),
+      Set.of(stuck.map(stranding => stranding.guest.party)).size.with_commas(),
+      clock(stuck[0].time),
+      clock(stuck[stuck.size - 1].time),
     ])
   }
 
   heading = "Stranded by closing times: {tally.stranded.size.with_noun("guest", "guests")}"
-  section(heading, rows, text_columns: 3)
+  section(heading, rows, text_columns: 2)
 }
 
 fn hour_of(wait: Wait) -> Int { wait.began / seconds_per_hour }

@@ -23,5 +23,5 @@ black            0     -       -       -     -        0
 All guests       6   0.7       0       1     1        2
 
 Stranded by closing times: 2 guests
-Time      At    Bound for  Party  Guests
-09:02:00  Lake  Hotel          3       2
+At    Bound for  Guests  Parties     First      Last
+Lake  Hotel           2        1  09:02:00  09:02:00
