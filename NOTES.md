@@ -14,3 +14,32 @@ SPEC.md is a short brief. These are the guesses that would most change the resul
 4. Every skier is in exactly one place at all times, and ends the day either at home or stranded.
 5. Nobody is reported as stranded while they could still get home.
 6. Gate plans are compared on the same guests, and the same file and seed always give the same report.
+
+## Other rules
+**Guests**
+- A wave brings exactly its number of guests, so its last party may be smaller than any listed size.
+- Someone who skis alone always agrees to the singles lane.
+- A party regroups at every station, and only takes runs that its weakest skier can.
+- A skier's speed on a descent is the mean of their own speed and a fresh random one.
+
+**Choosing**
+- At each station, a party picks the lift with the shortest posted wait, plus a random whim, among those that it can ski to. It takes any suitable run that leads there.
+- It only picks a lift if, by the signs, it would board before its stay ends and could still get home, with its margin to spare at each lift. If no lift will do, it heads home, perhaps with no ride at all.
+- A lift that goes downhill is only used to get home.
+- A party heads home by the way that the signs make quickest. It's stranded once even the fastest skier, meeting no queues, couldn't get there on runs within the party's ability.
+- Signs show the main lane's wait, estimated from its length and the last 30 chairs.
+- A party that agreed takes the singles lane only if that looks quicker for all of it, judging by both lanes as they are. Nobody changes lanes or gives up on a queue.
+
+**Lifts**
+- Guests may queue before a lift opens. Its first chair leaves as it opens, and its last one before it closes.
+- A lift runs on after closing for the rest of a party that has begun to board.
+
+**Reports**
+- Waits are counted for each skier, from joining the queue or from the opening if that's later, until boarding or being turned away.
+- A chair's wasted seats are its empty ones, up to the number of skiers that it left waiting.
+- `compare` uses consecutive seeds, so `day --seed` shows any one of its days.
+- A verdict only names a change that passes a paired t-test over the days, at 99%. A wait also has to change by 10% and 15 seconds, and "fills chairs" takes 2% more riders.
+
+**The file**
+- An unknown key is refused.
+- The clock ticks in seconds, so a lift has at most 3,600 chairs an hour. A ride or a run takes from 0.1 minutes to a day, and a count is at most 4,000,000,000.
