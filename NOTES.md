@@ -32,6 +32,7 @@ SPEC.md is a short brief. These are the guesses that would most change the resul
 
 **Lifts**
 - Guests may queue before a lift opens. Its first chair leaves as it opens, and its last one before it closes.
+- With `singles_first_every` at 10, the singles lane loads first on the 10th chair, the 20th and so on. If anyone boards from it, the main lane only gets the other seats by `look_ahead`.
 - A lift runs on after closing for the rest of a party that has begun to board.
 
 **Reports**

@@ -71,7 +71,7 @@ It's JSON, so start from a copy of [examples/alp-sura.json](examples/alp-sura.js
 
 | In a gate | Default | Meaning |
 |-|-|-|
-| `look_ahead` | 0 | At 0, each party in the main lane has its own chair. At 1, the next party joins it if they all fit. At 4, an attendant calls forward any of the next four that fit. |
+| `look_ahead` | 0 | At 0, each party in the main lane has its own chair. At 1, the parties behind join it until one doesn't fit. At 4, an attendant calls forward those that fit, until four have been passed over. |
 | `singles_lane` | false | A second lane fills the seats that are left. |
 | `singles_first_every` | never | The singles lane loads first on one chair in this many. |
 

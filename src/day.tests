@@ -1,4 +1,5 @@
 import ./audit { audit }
+import ./queue_audit { audit_queues }
 import ./resort { Abilities, SizeShare, Stay, Wave }
 import ./samples { at, random_resort, valley }
 
@@ -79,6 +80,7 @@ test "every rule holds all day at awkward resorts" {
     sample = random_resort(seed)
     (drawn, log) = recorded(sample, sample.plans[0], seed)
     audit(sample, sample.plans[0], drawn, log)
+    audit_queues(sample, sample.plans[0], drawn, log)
     for (time, event) in log {
       match event {
         :moved(_, :stranded(_)) => stranded += 1
