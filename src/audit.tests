@@ -30,6 +30,7 @@ pub fn audit(resort: Resort, plan: Plan, crowd: Crowd, log: [(Int, Event)]) {
     match event {
       :moved(guest, place) => inspector.see_move(time, guest, place)
       :chair_left(departure) => inspector.see_chair(time, departure)
+      :queue_measured(_) | :sign_posted(_, _) => {}
     }
   }
 

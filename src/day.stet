@@ -93,7 +93,7 @@ fn Day.perform(edit self, map: PisteMap, take task: Task) {
     :unload_chair(lift, chair) => @all_reach(map, chair.unload(), map.resort.lifts[lift].top)
     :close(lift) => @all_reach(map, @lanes[Int(lift)].close(), map.resort.lifts[lift].bottom)
     :measure_queue(lift) => @measure_queue(map.resort, lift)
-    :post_sign(lift, wait) => @signs[lift] = wait
+    :post_sign(lift, wait) => @post_sign(lift, wait)
   }
 }
 
@@ -187,8 +187,14 @@ fn Day.load_chair(edit self, resort: Resort, id: LiftId, number: Size) {
 
 fn Day.measure_queue(edit self, resort: Resort, lift: LiftId) {
   wait = @forecasts[Int(lift)].wait(:main, @lanes[Int(lift)].size_of(:main))
+  @events.push(:queue_measured(lift))
   @agenda.add(@agenda.now + resort.signs.delay_minutes * 60, :post_sign(lift, wait))
 
   next = @agenda.now + resort.signs.refresh_minutes * 60
   if next < resort.lifts[lift].closes { @agenda.add(next, :measure_queue(lift)) }
+}
+
+fn Day.post_sign(edit self, lift: LiftId, wait: Int) {
+  @signs[lift] = wait
+  @events.push(:sign_posted(lift, wait))
 }

@@ -11,7 +11,11 @@ pub type Place =
   | home
   | stranded(StationId)
 
-// A chair leaves after its riders have moved onto it.
-pub type Event = moved(Guest, Place) | chair_left(Departure)
+// A chair leaves after its riders have moved onto it. A sign shows a wait in seconds.
+pub type Event =
+  | moved(Guest, Place)
+  | chair_left(Departure)
+  | queue_measured(LiftId)
+  | sign_posted(LiftId, Int)
 
 pub data Departure { lift: LiftId, riders: Int, left_waiting: Int }

@@ -1,9 +1,9 @@
-// Keeps its own list of who stands in each lane, and holds a day's queues to the gate rules in
-// README.md and NOTES.md. It uses none of the simulation's logic.
+// Keeps its own list of who stands in each lane, and holds a day's boarding, choices of lane and
+// signs to the rules in README.md and NOTES.md. It uses none of the simulation's logic.
 import ./crowd { Crowd, Guest, Party }
 import ./events { Event, Place }
 import ./gate { Lane }
-import ./resort { Gate, Lift, LiftId, Plan, Resort }
+import ./resort { Gate, Lift, LiftId, Plan, Resort, SignTiming }
 
 // Each list of skiers has the id of each one's party, from the front to the back.
 type Queue {
@@ -12,8 +12,13 @@ type Queue {
   main: List<Size> = [],
   singles: List<Size> = [],
   boarding: List<Size> = [],
-  chairs: Int = 0,
+  chairs: List<PastChair> = [],
+  measured: List<Reading> = [],
+  posted: List<Reading> = [],
 }
+
+data PastChair { main_had_queue: Bool, main_riders: Int }
+data Reading { time: Int, wait: Int }
 
 pub fn audit_queues(resort: Resort, plan: Plan, crowd: Crowd, log: [(Int, Event)]) {
   for id: LiftId, lift in resort.lifts {
@@ -26,16 +31,30 @@ pub fn audit_queues(resort: Resort, plan: Plan, crowd: Crowd, log: [(Int, Event)
           queue.turn_away(crowd.parties[guest.party])
         }
         :chair_left(departure) if departure.lift == id => queue.see_chair(time, crowd)
+        :queue_measured(at) if at == id => {
+          queue.measured.push(Reading { time, wait: queue.main_wait() })
+        }
+        :sign_posted(at, wait) if at == id => queue.posted.push(Reading { time, wait })
         else => {}
       }
     }
+
+    queue.check_signs(resort.signs)
   }
 }
 
 fn Queue.count_of(self, party: Size) -> Int { (@main + @singles).count(id => id == party) }
 
+// The first of a party to join picks the lane, and the rest follow.
 fn Queue.join(edit self, party: Party, lane: Lane) {
+  is_first = @count_of(party.id) == 0
+  if is_first {
+    may_split = party.agrees_to_singles and @gate.singles_lane
+    expect (lane == :singles) == (may_split and @singles_wait(party.size) < @main_wait())
+  }
+
   edit line = if lane == :main { @main } else { @singles }
+  expect is_first or line.last() == party.id
   line.push(party.id)
 }
 
@@ -52,15 +71,17 @@ fn Queue.see_chair(edit self, time: Int, crowd: Crowd) {
     expect (@main + @singles).all(id => @count_of(id) < crowd.parties[id].size)
   }
 
-  @chairs += 1
-  due = @load_by_the_rules()
+  in_main = @main.size
+  due = @load_by_the_rules(@chairs.size + 1)
+  @chairs.push(PastChair { main_had_queue: in_main > 0, main_riders: in_main - @main.size })
   expect @boarding.sorted() == due.sorted()
   @boarding.clear()
 }
 
-fn Queue.load_by_the_rules(edit self) -> List<Size> {
+// The day's first chair is number 1.
+fn Queue.load_by_the_rules(edit self, number: Int) -> List<Size> {
   var riders = List<Size>()
-  if @gate.singles_first_every is some(period) and @chairs % period == 0 {
+  if @gate.singles_first_every is some(period) and number % period == 0 {
     @add_singles(edit riders)
   }
 
@@ -87,4 +108,34 @@ fn Queue.load_by_the_rules(edit self) -> List<Size> {
 
 fn Queue.add_singles(edit self, edit riders: List<Size>) {
   while riders.size < @lift.seats and not @singles.is_empty() { riders.push(@singles.remove(0)) }
+}
+
+fn Queue.main_wait(self) -> Int {
+  busy = @chairs.last_items(30).filter(chair => chair.main_had_queue)
+  @seconds_to_load(@main.size, busy.map(chair => chair.main_riders))
+}
+
+fn Queue.singles_wait(self, party_size: Int) -> Int {
+  spare_seats = @chairs.last_items(30).map(chair => @lift.seats - chair.main_riders)
+  @seconds_to_load(@singles.size + party_size, spare_seats)
+}
+
+// `seats` has how many seats the lane got on each recent chair.
+fn Queue.seconds_to_load(self, skiers: Int, seats: [Int]) -> Int {
+  if seats.is_empty() { return skiers * 3600 / (@lift.seats * @lift.chairs_per_hour) }
+  skiers * seats.size * 3600 / (max(seats.sum(), 1) * @lift.chairs_per_hour)
+}
+
+// The queue is measured at a steady pace until closing, and the sign shows each reading late.
+fn Queue.check_signs(self, timing: SignTiming) {
+  var times = List<Int>()
+  for time in 0..@lift.closes by 60 {
+    if time / 60 % timing.refresh_minutes == 0 { times.push(time) }
+  }
+
+  expect @measured.map(reading => reading.time) == times
+  expect @posted == @measured.map(reading => Reading {
+    ..reading,
+    time: reading.time + 60 * timing.delay_minutes,
+  })
 }

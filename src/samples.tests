@@ -82,6 +82,7 @@ pub fn random_resort(seed: Int) -> Resort {
   var gates = SideTable<LiftId, Gate>.filled(made.lifts, Gate {})
   for id: LiftId, _ in made.lifts { gates[id] = random_gate(edit rng) }
   made.plans = [Plan { name: "random", gates }]
+  made.signs.refresh_minutes = rng.between(1, 10)
   made
 }
 
