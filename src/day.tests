@@ -1,4 +1,5 @@
 import ./audit { audit }
+import ./choice_audit { audit_choices }
 import ./queue_audit { audit_queues }
 import ./resort { Abilities, SizeShare, Stay, Wave }
 import ./samples { at, random_resort, valley }
@@ -81,6 +82,7 @@ test "every rule holds all day at awkward resorts" {
     (drawn, log) = recorded(sample, sample.plans[0], seed)
     audit(sample, sample.plans[0], drawn, log)
     audit_queues(sample, sample.plans[0], drawn, log)
+    audit_choices(sample, drawn, log)
     for (time, event) in log {
       match event {
         :moved(_, :stranded(_)) => stranded += 1

@@ -83,6 +83,7 @@ pub fn random_resort(seed: Int) -> Resort {
   for id: LiftId, _ in made.lifts { gates[id] = random_gate(edit rng) }
   made.plans = [Plan { name: "random", gates }]
   made.signs.refresh_minutes = rng.between(1, 10)
+  made.guests.whim_minutes = rng.below(10)
   made
 }
 
