@@ -75,6 +75,10 @@ fn Audit.check_move(self, guest: Guest, party: Party, last: Sighting, next: Sigh
       (run, spread) = (@resort.runs[id], @resort.guests.speed_spread_percent)
       expect run.bottom == station
       expect (elapsed - 1) * (100 - spread) < run.seconds * 100 <= elapsed * (100 + spread)
+
+      // Their own speed is half of it, which narrows that range.
+      (slowest, fastest) = ((guest.speed + 100 - spread) / 2, (guest.speed + 100 + spread) / 2)
+      expect (elapsed - 1) * slowest < run.seconds * 100 <= elapsed * fastest
     }
     (:station(station), :home) => expect station == party.home
     (:station(station), :stranded(stuck)) => {

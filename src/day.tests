@@ -97,6 +97,38 @@ test "every rule holds all day at awkward resorts" {
   expect stranded > 100 and in_singles > 100 and late_riders > 100
 }
 
+// Lists each guest's speed on each descent of the Road, which is the only run for a beginner.
+fn speeds_by_guest(drawn: Crowd, log: [(Int, Event)]) -> List<List<Int>> {
+  var speeds = drawn.guests.map(_ => List<Int>())
+  var set_off: List<Int?> = drawn.guests.map(_ => none)
+  for (time, event) in log {
+    :moved(guest, place) = event else continue
+    if set_off[guest.id].take() is some(start) {
+      speeds[guest.id].push((100 * at(0, 20)).ceil_div(time - start))
+    }
+
+    if place is :run(_) { set_off[guest.id] = time }
+  }
+
+  speeds
+}
+
+test "a descent's speed is the mean of the skier's own and a fresh one" {
+  var sample = uniform(600, 2, at(9, 0), Abilities { blue: 1 })
+  sample.lifts[0].chairs_per_hour = 1800
+  sample.guests.speed_spread_percent = 20
+  (drawn, log) = recorded(sample, sample.plans[0], 1)
+  speeds = speeds_by_guest(drawn, log)
+
+  // The mean is rounded down, so this finds the fresh speed or one less.
+  fresh = drawn.guests.flat_map(guest => speeds[guest.id].map(speed => 2 * speed - guest.speed))
+  expect Set.of(fresh).keys().sorted() == List.filled_by(42, i => 79 + i)
+  expect 99 * fresh.size <= fresh.sum() <= 100 * fresh.size
+
+  // By chance, about one skier in 20 has the same speed twice running.
+  expect speeds.count(own => own[0] == own[1]) < 60
+}
+
 test "a seed repeats its day, and brings the same guests under each plan" {
   sample = valley()
   (drawn, log) = recorded(sample, sample.plans[0], 7)
