@@ -1,4 +1,4 @@
-import ./samples { parsed }
+import ./samples { parsed, valley }
 
 const bottleneck: Str = embed "../test/data/bottleneck.json"
 
@@ -18,4 +18,87 @@ test "with no bottleneck above, the same rule fills chairs and shortens the queu
 test "a plan that changes nothing makes no difference" {
   report = compare(parsed(bottleneck.replace(`"look_ahead": 1`, `"look_ahead": 0`)), 1, 2)
   expect report.ends_with("Doesn't clearly fill chairs. Makes no clear difference to the queues.\n")
+}
+
+// A day at the valley. `wait` is the mean in seconds at its first lift, and nobody uses the other.
+fn day_with(riders: Int = 1000, wait: Int = 0, stranded: Int = 0) -> Outcome {
+  waiting = Waiting { seconds: 3 * wait, waits: 3 }
+  Outcome {
+    guests: 100,
+    stranded,
+    riders,
+    empty_seats: 0,
+    wasted_seats: 0,
+    waiting,
+    waiting_by_lift: [waiting, Waiting { seconds: 0, waits: 0 }],
+  }
+}
+
+// Each day is the same, so luck plays no part.
+fn steady_change(before: Outcome, after: Outcome, days: Size = 3) -> Effects {
+  baseline = Trial { plan: "before", days: List.filled(days, before) }
+  effects(valley(), baseline, Trial { plan: "after", days: List.filled(days, after) })
+}
+
+test "filling chairs takes 2% more riders, and exactly 2% is enough" {
+  days = each(2, 3, 10)
+  for two_percent in 1..200 {
+    riders = 50 * two_percent
+    trends = [-two_percent, 1 - two_percent, two_percent - 1, two_percent].map(change => {
+      steady_change(day_with(riders), day_with(riders + change), days).riders
+    })
+
+    expect (riders, trends) == (riders, [:falls, :unclear, :unclear, :rises])
+  }
+}
+
+test "a wait has to change by both 10% and 15 seconds, overall and at a lift" {
+  (wait, least) = each((20, 15), (150, 15), (160, 16), (290, 29), (600, 60))
+  (change, expected) = each(
+    (-least, Trend.falls),
+    (1 - least, Trend.unclear),
+    (least - 1, Trend.unclear),
+    (least, Trend.rises),
+  )
+
+  found = steady_change(day_with(wait: wait), day_with(wait: wait + change))
+  expect found.wait == expected
+  expect found.shorter.join(" ") == if expected == :falls { "Front" } else { "" }
+  expect found.longer.join(" ") == if expected == :rises { "Front" } else { "" }
+}
+
+test "any steady change in stranded guests counts" {
+  expect steady_change(day_with(stranded: 900), day_with(stranded: 901)).stranded == :rises
+  expect steady_change(day_with(stranded: 900), day_with(stranded: 899)).stranded == :falls
+}
+
+test "each day is set beside the baseline's same day" {
+  baseline = Trial { plan: "before", days: [1000, 5000, 3000].map(riders => day_with(riders)) }
+  paired = Trial { plan: "after", days: [1100, 5100, 3100].map(riders => day_with(riders)) }
+  expect effects(valley(), baseline, paired).riders == :rises
+  expect effects(valley(), baseline, Trial { ..paired, days: paired.days.reversed() }).riders
+    == :unclear
+}
+
+test "every plan's figures are those of the same consecutive seeds" {
+  sample = valley()
+  plan = sample.plans[each(0, 1)]
+  days = [5, 6, 7].map(seed => tally_day(PisteMap(sample), plan, seed))
+  totals = days.map(day => day.all_lifts(sample))
+  waits = totals.flat_map(total => total.waits)
+  riders = totals.sum(total => total.riders)
+  empty_seats = totals.sum(total => total.empty_seats)
+  figures: List<Text> = [
+    plan.name,
+    percent(riders, riders + empty_seats),
+    (F64(empty_seats) / 3.0).to_fixed(0),
+    (F64(totals.sum(total => total.wasted_seats)) / 3.0).to_fixed(0),
+    ratio(waits.sum(wait => wait.seconds), 60 * waits.size),
+    ratio(riders, 300),
+    ratio(days.sum(day => day.stranded.size), 3),
+  ]
+
+  report = compare(sample, 5, 3)
+  row = report.lines().first_where(line => line.starts_with(plan.name)) else panic("no row")
+  expect row.words().list().join(" ") == figures.join(" ")
 }

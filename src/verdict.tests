@@ -10,7 +10,7 @@ test "a steady change that's too small to matter doesn't count" {
 }
 
 test "luck alone is taken for a change about once in a hundred times" {
-  days = each(2, 3, 5, 10, 15, 30)
+  days = each(2, 3, 4, 5, 6, 7, 8, 9, 10, 15, 30)
   var rng = random.new(days), false_alarms = 0
   for _ in 0..10_000 {
     if trend(List.filled_by(days, _ => rng.normal())) != :unclear { false_alarms += 1 }
