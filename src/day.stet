@@ -7,11 +7,12 @@ import ./events { Departure, Event, Place }
 import ./forecast { Forecast }
 import ./gate { Chair, Lanes }
 import ./piste_map { PisteMap, descent_seconds, no_waits }
-import ./resort { Level, LiftId, Plan, Resort, Run, RunId, StationId }
+import ./resort { Level, LiftId, Plan, RunId, StationId }
 import ./skier { Group, Skier }
 
 // Every Skier is in `agenda`, `lanes` or `gathering`.
 type Day {
+  map: read PisteMap,
   agenda: Agenda<Task>,
   lanes: List<Lanes>,
   // For each party, those who are at a station, waiting for their friends.
@@ -24,6 +25,9 @@ type Day {
   // What the observer hasn't yet been told.
   events: List<Event>,
 }
+  // Each gate loads by its own lift's seats.
+  claim @lanes.size == @map.resort.lifts.size
+    and every at, lanes in @lanes { lanes.seats == @map.resort.lifts[at].seats }
 
 type Task =
   | reach(Skier, StationId)
@@ -37,9 +41,9 @@ type Task =
 pub fn simulate_day(map: PisteMap, plan: Plan, seed: i128, observe: fn(Int, Event)) -> Crowd {
   var rng = random.stream(seed, 0)
   drawn = crowd.draw(map.resort, edit rng)
-  var day = Day(map.resort, plan, drawn, seed)
+  var day = Day(map, plan, drawn, seed)
   while day.agenda.pop() is some(task) {
-    day.perform(map, task)
+    day.perform(task)
     for event in day.events { observe(day.agenda.now, event) }
     day.events.clear()
   }
@@ -48,7 +52,8 @@ pub fn simulate_day(map: PisteMap, plan: Plan, seed: i128, observe: fn(Int, Even
   drawn
 }
 
-fn Day.new(resort: Resort, plan: Plan, drawn: Crowd, seed: i128) -> Day {
+fn Day.new(map: PisteMap, plan: Plan, drawn: Crowd, seed: i128) -> Day {
+  resort = map.resort
   var agenda = Agenda.new<Task>(), lanes = List<Lanes>(), gathering = List<List<Skier>>()
   for id: LiftId, lift in resort.lifts {
     lanes.push(Lanes(lift.seats, plan.gates[id]))
@@ -66,6 +71,7 @@ fn Day.new(resort: Resort, plan: Plan, drawn: Crowd, seed: i128) -> Day {
   }
 
   Day {
+    map,
     agenda,
     lanes,
     gathering,
@@ -86,39 +92,39 @@ fn Day.finish(take self) {
   }
 }
 
-fn Day.perform(edit self, map: PisteMap, take task: Task) {
+fn Day.perform(edit self, take task: Task) {
   match take task {
-    :reach(skier, station) => @reach(map, skier, station)
-    :load_chair(lift, number) => @load_chair(map.resort, lift, number)
-    :unload_chair(lift, chair) => @all_reach(map, chair.unload(), map.resort.lifts[lift].top)
-    :close(lift) => @all_reach(map, @lanes[Int(lift)].close(), map.resort.lifts[lift].bottom)
-    :measure_queue(lift) => @measure_queue(map.resort, lift)
+    :reach(skier, station) => @reach(skier, station)
+    :load_chair(lift, number) => @load_chair(lift, number)
+    :unload_chair(lift, chair) => @all_reach(chair.unload(), @map.resort.lifts[lift].top)
+    :close(lift) => @all_reach(@lanes[Int(lift)].close(), @map.resort.lifts[lift].bottom)
+    :measure_queue(lift) => @measure_queue(lift)
     :post_sign(lift, wait) => @post_sign(lift, wait)
   }
 }
 
-fn Day.all_reach(edit self, map: PisteMap, take groups: List<Group>, station: StationId) {
+fn Day.all_reach(edit self, take groups: List<Group>, station: StationId) {
   for group in take groups {
-    for skier in take group.skiers { @reach(map, skier, station) }
+    for skier in take group.skiers { @reach(skier, station) }
   }
 }
 
 // A party moves on when the last of it reaches the station.
-fn Day.reach(edit self, map: PisteMap, take skier: Skier, station: StationId) {
+fn Day.reach(edit self, take skier: Skier, station: StationId) {
   party = @parties[skier.guest.party]
   @events.push(:moved(skier.guest, :station(station)))
   @gathering[party.id].push(skier)
   if @gathering[party.id].size == party.size {
-    @move_on(map, Group { party, skiers: replace(edit @gathering[party.id], []) }, station)
+    @move_on(Group { party, skiers: replace(edit @gathering[party.id], []) }, station)
   }
 }
 
-fn Day.move_on(edit self, map: PisteMap, take group: Group, station: StationId) {
+fn Day.move_on(edit self, take group: Group, station: StationId) {
   party = group.party
   here = Situation { party, ability: group.ability(), station, now: @agenda.now, signs: @signs }
-  match choose(map, here, edit @luck[party.id]) {
+  match choose(@map, here, edit @luck[party.id]) {
     :go(:ride(lift)) => @join_queue(group, lift)
-    :go(:ski(run)) => @send_down(map.resort, group, run)
+    :go(:ski(run)) => @send_down(group, run)
     :leave => @end_day(group, :home)
     :stranded => @end_day(group, :stranded(station))
   }
@@ -136,17 +142,17 @@ fn Day.join_queue(edit self, take group: Group, lift: LiftId) {
 }
 
 // This is the only way onto a run.
-fn Day.send_down(edit self, resort: Resort, take group: Group, id: RunId) {
+fn Day.send_down(edit self, take group: Group, id: RunId) {
   // Nobody takes a run above their ability.
-  proved require if resort.runs.get(Int(id)) is some(piste) {
+  proved require if @map.resort.runs.get(Int(id)) is some(piste) {
     every skier in group.skiers { can_ski(skier.guest.ability, piste.level) }
   }
 
-  run = resort.runs[id]
+  run = @map.resort.runs[id]
   edit rng = @luck[group.party.id]
   for skier in take group.skiers {
     // Half of a skier's speed is their own, and half changes from one descent to the next.
-    speed = (skier.guest.speed + draw_speed(resort.guests, edit rng)) / 2
+    speed = (skier.guest.speed + draw_speed(@map.resort.guests, edit rng)) / 2
     @events.push(:moved(skier.guest, :run(id)))
     @agenda.add(@agenda.now + descent_seconds(run, speed), :reach(skier, run.bottom))
   }
@@ -161,8 +167,8 @@ fn Day.end_day(edit self, take group: Group, place: Place) {
   for skier in take group.skiers { @events.push(:moved(skier.finish(), place)) }
 }
 
-fn Day.load_chair(edit self, resort: Resort, id: LiftId, number: Size) {
-  lift = resort.lifts[id]
+fn Day.load_chair(edit self, id: LiftId, number: Size) {
+  lift = @map.resort.lifts[id]
   edit lanes = @lanes[Int(id)]
 
   // After closing, a lift only runs for the rest of a party that has begun to board.
@@ -171,21 +177,33 @@ fn Day.load_chair(edit self, resort: Resort, id: LiftId, number: Size) {
   main_before = lanes.size_of(:main)
   chair = lanes.load(number)
   @forecasts[Int(id)].record(main_before, lanes.size_of(:main))
+  @send_up(chair, id)
+  @agenda.add(lift.chair_time(number + 1), :load_chair(id, number + 1))
+}
+
+// This is the only way onto a lift.
+fn Day.send_up(edit self, take chair: Chair, id: LiftId) {
+  // A chair never exceeds its lift's seats, and a party that fits in them is split only if it
+  // agreed to use the singles lane.
+  proved require if @map.resort.lifts.get(Int(id)) is some(lift) {
+    chair.riders <= lift.seats and every group in chair.passengers() {
+      group.skiers.size == group.party.size
+        or group.party.size > lift.seats
+        or group.party.agrees_to_singles
+    }
+  }
+
   for group in chair.passengers() {
     for guest in group.guests() { @events.push(:moved(guest, :chair(id))) }
   }
 
-  @events.push(:chair_left(Departure {
-    lift: id,
-    riders: chair.riders,
-    left_waiting: lanes.waiting(),
-  }))
-
-  @agenda.add(@agenda.now + lift.ride_seconds, :unload_chair(id, chair))
-  @agenda.add(lift.chair_time(number + 1), :load_chair(id, number + 1))
+  left_waiting = @lanes[Int(id)].waiting()
+  @events.push(:chair_left(Departure { lift: id, riders: chair.riders, left_waiting }))
+  @agenda.add(@agenda.now + @map.resort.lifts[id].ride_seconds, :unload_chair(id, chair))
 }
 
-fn Day.measure_queue(edit self, resort: Resort, lift: LiftId) {
+fn Day.measure_queue(edit self, lift: LiftId) {
+  resort = @map.resort
   wait = @forecasts[Int(lift)].wait(:main, @lanes[Int(lift)].size_of(:main))
   @events.push(:queue_measured(lift))
   @agenda.add(@agenda.now + resort.signs.delay_minutes * 60, :post_sign(lift, wait))

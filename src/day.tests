@@ -1,7 +1,7 @@
 import ./audit { audit }
 import ./choice_audit { audit_choices }
 import ./queue_audit { audit_queues }
-import ./resort { Abilities, SizeShare, Stay, Wave }
+import ./resort { Abilities, Resort, SizeShare, Stay, Wave }
 import ./samples { at, random_resort, valley }
 
 // Everyone is in a party of the same size, arrives at the same time and skis at the map's speed.
