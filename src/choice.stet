@@ -1,6 +1,7 @@
 // Decides what a party does next, once it has gathered at a station.
 import random { Rng }
 import ./crowd { Party, top_speed }
+import ./journey { Leg, Stop, Traveler, after_leg, is_cut_off, leads_to }
 import ./piste_map { Outlook, PisteMap, Step, no_waits }
 import ./resort { Level, LiftId, StationId }
 
@@ -19,6 +20,9 @@ pub fn choose(map: PisteMap, here: Situation, edit rng: Rng) -> Choice {
   claim if result is :go(step) { map.allows(step, here.ability) }
   claim if result is :leave { here.station == here.party.home }
   claim if result is :stranded { here.station != here.party.home }
+  claim if result is :stranded {
+    has_no_way_home(map, here, 100 + map.resort.guests.speed_spread_percent)
+  }
 
   if step_to_next_lift(map, here, edit rng) is some(step) { return :go(step) }
   if here.station == here.party.home { return :leave }
@@ -28,6 +32,11 @@ pub fn choose(map: PisteMap, here: Situation, edit rng: Rng) -> Choice {
   waits = no_waits(map.resort)
   at_best = Outlook { waits, speed: top_speed(map.resort.guests) }
   if step_home(map, here, at_best) is some(step) { :go(step) } else { :stranded }
+}
+
+pub spec fn has_no_way_home(map: PisteMap, here: Situation, speed: Int) -> Bool {
+  who = Traveler { ability: here.ability, speed }
+  is_cut_off(map.resort, who, Stop { station: here.station, time: here.now }, here.party.home)
 }
 
 // Returns a step toward the most appealing lift that the party has time for.
@@ -104,12 +113,23 @@ fn has_time_for(
 // Returns the first step of the quickest way home.
 fn step_home(map: PisteMap, here: Situation, outlook: Outlook) -> Step? {
   claim if result is some(step) { map.allows(step, here.ability) }
+  claim if result is none and outlook.has_no_queues() and here.station != here.party.home {
+    has_no_way_home(map, here, outlook.speed)
+  }
 
-  var best: Step? = none, soonest = Int.max_value()
-  for step in map.steps_from(here.station) {
+  var best: Step? = none, soonest = 0
+  for at, step in map.steps_from(here.station) {
+    invariant every leg: Leg {
+      if best is none
+          and outlook.has_no_queues()
+          and map.steps_from(here.station)[..at].has(leg.step) {
+        is_dead_end(map, here, outlook.speed, here.now, leg)
+      }
+    }
+
     if not map.allows(step, here.ability) { continue }
     time = time_home(map, here, step, here.now, outlook) else continue
-    if time < soonest {
+    if best is none or time < soonest {
       best = step
       soonest = time
     }
@@ -119,6 +139,18 @@ fn step_home(map: PisteMap, here: Situation, outlook: Outlook) -> Step? {
 }
 
 fn time_home(map: PisteMap, here: Situation, first: Step, starts: Int, outlook: Outlook) -> Int? {
+  claim every leg: Leg {
+    if result is none and outlook.has_no_queues() and leg.step == first {
+      is_dead_end(map, here, outlook.speed, starts, leg)
+    }
+  }
+
   ends = try map.end_time(first, starts, outlook)
   map.earliest_times(map.end_of(first), ends, here.ability, outlook)[here.party.home]
+}
+
+spec fn is_dead_end(map: PisteMap, here: Situation, speed: Int, time: Int, leg: Leg) -> Bool {
+  who = Traveler { ability: here.ability, speed }
+  next = after_leg(map.resort, who, Stop { station: here.station, time }, leg) else return true
+  is_cut_off(map.resort, who, next, here.party.home)
 }

@@ -6,8 +6,9 @@ import ./crowd { Crowd, Party, draw_speed }
 import ./events { Departure, Event, Place }
 import ./forecast { Forecast }
 import ./gate { Chair, Lanes }
+import ./journey { Stop, Traveler, can_ski, is_cut_off }
 import ./piste_map { PisteMap, descent_seconds, no_waits }
-import ./resort { Level, LiftId, Plan, RunId, StationId }
+import ./resort { LiftId, Plan, RunId, StationId }
 import ./skier { Group, Skier }
 
 // Every Skier is in `agenda`, `lanes` or `gathering`.
@@ -120,6 +121,8 @@ fn Day.reach(edit self, take skier: Skier, station: StationId) {
 }
 
 fn Day.move_on(edit self, take group: Group, station: StationId) {
+  proved require group.is_whole_party()
+
   party = group.party
   here = Situation { party, ability: group.ability(), station, now: @agenda.now, signs: @signs }
   match choose(@map, here, edit @luck[party.id]) {
@@ -158,12 +161,22 @@ fn Day.send_down(edit self, take group: Group, id: RunId) {
   }
 }
 
-// This doesn't use the levels' ranks, so that a slip in those can't hide behind it.
-spec fn can_ski(ability: Level, run: Level) -> Bool {
-  run == :blue or run == ability or ability == :black
-}
-
+// This is the only way for a skier's day to end.
 fn Day.end_day(edit self, take group: Group, place: Place) {
+  // A party is only stranded if one of it has no way home, even at top speed and with no queues.
+  proved require if place is :stranded(station) {
+    speed = 100 + @map.resort.guests.speed_spread_percent
+    here = Stop { station, time: @agenda.now }
+    any skier in group.skiers {
+      is_cut_off(
+        @map.resort,
+        Traveler { ability: skier.guest.ability, speed },
+        here,
+        group.party.home,
+      )
+    }
+  }
+
   for skier in take group.skiers { @events.push(:moved(skier.finish(), place)) }
 }
 

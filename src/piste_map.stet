@@ -1,5 +1,8 @@
 // Works out where a party can go, and how soon it can be there.
+part proofs/piste_map
+
 import ./crowd { Speed }
+import ./journey { Leg, Stop, Traveler, after_leg, is_cut_off, leads_to }
 import ./resort { Level, LiftId, Resort, Run, RunId, StationId, seconds_per_hour }
 
 // One way to leave a station.
@@ -13,6 +16,20 @@ pub type PisteMap {
   // For each ability and station, when a party that set out at midnight would reach the others.
   ski_times: List<List<Times>>,
 }
+  // No run or lift is left off the map.
+  claim every step: Step { is_listed(@resort, @steps, step) }
+
+spec fn start_of(resort: Resort, step: Step) -> StationId? {
+  match step {
+    :ski(id) => (try resort.runs.get(Int(id))).top
+    :ride(id) => (try resort.lifts.get(Int(id))).bottom
+  }
+}
+
+spec fn is_listed(resort: Resort, steps: SideTable<StationId, List<Step>>, step: Step) -> Bool {
+  station = start_of(resort, step) else return true
+  steps.items.get(Int(station)) is some(listed) and listed.has(step)
+}
 
 // What a party assumes as it plans.
 pub data Outlook {
@@ -22,12 +39,30 @@ pub data Outlook {
   margin: Int = 0,
 }
 
+pub spec fn Outlook.has_no_queues(self) -> Bool {
+  @margin == 0 and every wait in @waits.items { wait == 0 }
+}
+
 const midnight = 24 * seconds_per_hour
 
 pub fn PisteMap.new(resort: Resort) -> PisteMap {
   var steps = SideTable<StationId, List<Step>>.filled(resort.stations, [])
-  for id: RunId, run in resort.runs { steps[run.top].push(:ski(id)) }
-  for id: LiftId, lift in resort.lifts { steps[lift.bottom].push(:ride(id)) }
+  for id: RunId, run in resort.runs {
+    invariant every done: RunId {
+      if Int(done) < Int(id) { is_listed(resort, steps, :ski(done)) }
+    }
+
+    steps[run.top].push(:ski(id))
+  }
+
+  for id: LiftId, lift in resort.lifts {
+    invariant every run: RunId { is_listed(resort, steps, :ski(run)) }
+    invariant every done: LiftId {
+      if Int(done) < Int(id) { is_listed(resort, steps, :ride(done)) }
+    }
+
+    steps[lift.bottom].push(:ride(id))
+  }
 
   var map = PisteMap { resort, steps, ski_times: [] }
   waits = no_waits(resort)
@@ -96,12 +131,46 @@ pub fn PisteMap.earliest_times(
   ability: Level,
   outlook: Outlook,
 ) -> Times {
+  // With no queues, it finds every station that any journey leads to.
+  claim every goal: StationId {
+    if outlook.has_no_queues() and time_at(result, goal) is none {
+      who = Traveler { ability, speed: outlook.speed }
+      is_cut_off(@resort, who, Stop { station: start, time: now }, goal)
+    }
+  }
+
+  spec who = Traveler { ability, speed: outlook.speed }
   var times = Times.filled(@resort.stations, none), frontier = Heap<(Int, StationId)>()
   times[start] = now
   frontier.push((now, start), (a, b) => a.0 < b.0)
   while frontier.pop((a, b) => a.0 < b.0) is some((time, station)) {
+    invariant is_there_by(times, Stop { station: start, time: now })
+
+    // Each station that has been reached is on the frontier, or else every leg from it was tried.
+    invariant every other: StationId {
+      if outlook.has_no_queues() and time_at(times, other) is some(reached) {
+        frontier.items().has((reached, other))
+          or is_explored(@resort, who, times, Stop { station: other, time: reached })
+      }
+    }
+
     if times[station] != time { continue }  // A quicker way here was found since.
-    for step in @steps[station] {
+    for at, step in @steps[station] {
+      invariant is_there_by(times, Stop { station: start, time: now })
+      invariant every other: StationId {
+        if outlook.has_no_queues() and time_at(times, other) is some(reached) {
+          (other == station and reached == time)
+            or frontier.items().has((reached, other))
+            or is_explored(@resort, who, times, Stop { station: other, time: reached })
+        }
+      }
+
+      invariant every leg: Leg {
+        if outlook.has_no_queues() and @steps[station][..at].has(leg.step) {
+          is_no_quicker(@resort, who, times, Stop { station, time }, leg)
+        }
+      }
+
       if not @allows(step, ability) { continue }
       ends = @end_time(step, time, outlook) else continue
       next = @end_of(step)
@@ -111,5 +180,16 @@ pub fn PisteMap.earliest_times(
     }
   }
 
+  prove every goal: StationId, legs: [Leg] {
+    if outlook.has_no_queues()
+        and leads_to(@resort, who, Stop { station: start, time: now }, legs, goal) {
+      time_at(times, goal) is not none
+    }
+  } by {
+    finds_the_goal(@resort, who, times, Stop { station: start, time: now }, legs, goal)
+  }
+
   times
 }
+
+pub spec fn time_at(times: Times, station: StationId) -> Int? { try times.items.get(Int(station)) }

@@ -23,12 +23,16 @@ pub fn Group.is_whole_party(self) -> Bool { @skiers.size == @party.size }
 // A group can only take the runs that its weakest skier can.
 pub fn Group.ability(self) -> Level {
   claim every skier in @skiers { result.rank <= skier.guest.ability.rank }
+  claim @skiers.is_empty() or any skier in @skiers { skier.guest.ability == result }
 
   var weakest = Level.black
-  for skier in @skiers {
+  for at, skier in @skiers {
+    invariant weakest == :black or any other in @skiers[..at] { other.guest.ability == weakest }
+
     if skier.guest.ability.rank < weakest.rank { weakest = skier.guest.ability }
   }
 
+  prove @skiers.is_empty() or weakest.rank <= @skiers[0].guest.ability.rank
   weakest
 }
 
