@@ -30,8 +30,9 @@ const wait_threshold = Threshold { share: 0.1, amount: 15.0 }
 const riders_threshold = Threshold { share: 0.02 }
 const stranded_threshold = Threshold {}
 
-// The days have consecutive seeds, so the day command can show any one of them in full.
-pub fn compare(resort: Resort, first_seed: u64, days: Positive) -> Text {
+// The days have consecutive seeds, so the day command can show any one of them in full. With no
+// clock or fresh random numbers to use, the same seed always gives the same report.
+pub fn compare(resort: Resort, first_seed: u64, days: Positive) -> Text uses tasks {
   map = PisteMap(resort)
   seeds = List.filled_by(days, day => i128(first_seed) + day)
   trials = resort.plans.map(plan => Trial {

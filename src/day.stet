@@ -8,7 +8,7 @@ import ./forecast { Forecast }
 import ./gate { Chair, Lanes }
 import ./journey { Stop, Traveler, can_ski, is_cut_off }
 import ./piste_map { PisteMap, descent_seconds, no_waits }
-import ./resort { LiftId, Plan, RunId, StationId }
+import ./resort { LiftId, Plan, Resort, RunId, StationId }
 import ./skier { Group, Skier }
 
 // Every Skier is in `agenda`, `lanes` or `gathering`.
@@ -39,9 +39,12 @@ type Task =
   | post_sign(LiftId, Int)
 
 // Draws a crowd from the seed, and calls `observe` with the time of each event, in order.
-pub fn simulate_day(map: PisteMap, plan: Plan, seed: i128, observe: fn(Int, Event)) -> Crowd {
-  var rng = random.stream(seed, 0)
-  drawn = crowd.draw(map.resort, edit rng)
+pub fn simulate_day(map: PisteMap, plan: Plan, seed: i128, observe: fn(Int, Event)) -> Crowd
+    uses nothing {
+  // The plan has no say in who comes.
+  claim result == crowd_on(map.resort, seed)
+
+  drawn = crowd_on(map.resort, seed)
   var day = Day(map, plan, drawn, seed)
   while day.agenda.pop() is some(task) {
     day.perform(task)
@@ -51,6 +54,11 @@ pub fn simulate_day(map: PisteMap, plan: Plan, seed: i128, observe: fn(Int, Even
 
   day.finish()
   drawn
+}
+
+fn crowd_on(resort: Resort, seed: i128) -> Crowd {
+  var rng = random.stream(seed, 0)
+  crowd.draw(resort, edit rng)
 }
 
 fn Day.new(map: PisteMap, plan: Plan, drawn: Crowd, seed: i128) -> Day {
@@ -94,6 +102,10 @@ fn Day.finish(take self) {
 }
 
 fn Day.perform(edit self, take task: Task) {
+  // No skier is made once the day has begun, and none is let go but by end_day.
+  claim never uses Skier.new
+  claim never uses Skier.finish except [Day.end_day]
+
   match take task {
     :reach(skier, station) => @reach(skier, station)
     :load_chair(lift, number) => @load_chair(lift, number)

@@ -6,7 +6,7 @@ import ./wording { clock, labeled, percent, ratio, section }
 
 data NamedLift { name: Str, figures: read LiftTally }
 
-pub fn day_report(resort: Resort, plan: Plan, seed: u64, tally: Tally) -> Text {
+pub fn day_report(resort: Resort, plan: Plan, seed: u64, tally: Tally) -> Text uses nothing {
   total = tally.all_lifts(resort)
   var lifts = List<NamedLift>()
   for id: LiftId, lift in resort.lifts {

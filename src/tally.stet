@@ -30,7 +30,7 @@ pub data Stranding { guest: Guest, station: StationId, time: Int }
 type Counter { resort: read Resort, tally: Tally, queued_by_guest: List<Queued?> = [] }
 data Queued { lift: LiftId, lane: Lane, since: Int }
 
-pub fn tally_day(map: PisteMap, plan: Plan, seed: i128) -> Tally {
+pub fn tally_day(map: PisteMap, plan: Plan, seed: i128) -> Tally uses nothing {
   var counter = Counter(map.resort)
   drawn = simulate_day(map, plan, seed, (time, event) => counter.see(time, event))
   counter.tally.crowd = drawn
