@@ -80,6 +80,12 @@ test "each day is set beside the baseline's same day" {
     == :unclear
 }
 
+// Returns the first line that begins with this label, without its padding.
+fn row_of(report: Str, label: Str) -> Text {
+  row = report.lines().first_where(line => line.starts_with(label)) else panic("no {label}")
+  row.words().list().join(" ")
+}
+
 test "every plan's figures are those of the same consecutive seeds" {
   sample = valley()
   plan = sample.plans[each(0, 1)]
@@ -98,7 +104,25 @@ test "every plan's figures are those of the same consecutive seeds" {
     ratio(days.sum(day => day.stranded.size), 3),
   ]
 
-  report = compare(sample, 5, 3)
-  row = report.lines().first_where(line => line.starts_with(plan.name)) else panic("no row")
-  expect row.words().list().join(" ") == figures.join(" ")
+  expect row_of(compare(sample, 5, 3), plan.name) == figures.join(" ")
+}
+
+test "each lift's row has its own mean wait under each plan" {
+  sample = valley()
+  name = each("Front", "Back")
+  means = sample.plans.map(plan => {
+    days = [5, 6].map(seed => tally_day(PisteMap(sample), plan, seed))
+    waits = days.flat_map(day => day.lifts[samples.lift(sample, name)].waits)
+    ratio(waits.sum(wait => wait.seconds), 60 * waits.size)
+  })
+
+  expect row_of(compare(sample, 5, 2), name) == "{name} {means.join(" ")}"
+}
+
+test "every plan is judged against the first" {
+  var sample = parsed(bottleneck)
+  sample.plans.push(Plan { ..sample.plans[1], name: "again" })
+  report = compare(sample, 1, 5)
+  expect row_of(report, "again:") == row_of(report, "share:").replace("share", "again")
+  expect report.count("Merely moves the queues.") == 2
 }

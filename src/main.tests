@@ -1,6 +1,6 @@
 // These tests run the real main on a simulated machine.
 import server/scenarios { CommandResult, run_command, write_file }
-import ./samples { valley_json }
+import ./samples { valley, valley_json }
 
 const short_day: [u8] = embed "../test/data/short-day.json"
 const short_day_report: Str = embed "../test/data/short-day.txt"
@@ -92,5 +92,23 @@ test "compare sets the plans side by side, and needs two days for a verdict" wit
       == CommandResult { stdout: short_day_compared }
     expect run_command("compare short.json --days 1").stdout.ends_with("two plans and two days.\n")
     expect run_command("compare short.json --days 0").exit_code == 2
+  })
+}
+
+test "day and compare use the plan, the seed and the days that were asked for" with scenarios {
+  with_tool(() => {
+    sample = valley()
+    tally = tally_day(PisteMap(sample), sample.plans[1], 5)
+    expect run_command("day valley.json --plan fill --seed 5").stdout
+      == day_report(sample, sample.plans[1], 5, tally)
+    expect run_command("compare valley.json --seed 5 --days 2").stdout == compare(sample, 5, 2)
+    expect run_command("compare valley.json").stdout.starts_with("Valley: 10 days from seed 1,")
+  })
+}
+
+test "moves says where a guest is stranded" with scenarios {
+  with_tool(() => {
+    write_file("short.json", short_day)
+    expect run_command("moves short.json").stdout.count(",red,stranded,Lake\n") == 2
   })
 }

@@ -1,4 +1,5 @@
-import ./samples { at, valley, valley_json }
+import ./resort { Stay }
+import ./samples { at, parsed, valley, valley_json }
 
 // Returns what's wrong with the sample after one edit.
 fn complaint(original: Str, edited: Str) -> Text {
@@ -10,6 +11,28 @@ test "times and minutes become seconds" {
   back = valley().lifts[1]
   expect (back.opens, back.closes, back.ride_seconds) == (at(9, 30), at(11, 0), 270)
   expect (Int(back.bottom), Int(back.top)) == (1, 2)
+}
+
+test "minutes are rounded to the nearest second" {
+  (minutes, seconds) = each(("4.51", 271), ("4.505", 270))
+  expect parsed(valley_json.replace("4.5", minutes)).lifts[1].ride_seconds == seconds
+}
+
+test "what a file leaves out has the default that README.md gives" {
+  sample = valley()
+  habits = sample.guests
+  expect (habits.mixed_percent, habits.singles_percent, habits.speed_spread_percent) == (20, 30, 30)
+  expect (habits.whim_minutes, habits.margin_minutes) == (6, 10)
+  expect habits.stay_minutes == Stay { shortest: 240, longest: 480 }
+  expect sample.signs == SignTiming { refresh_minutes: 1, delay_minutes: 5 }
+  expect sample.plans[0].gates.items
+    == List.filled(2, Gate { look_ahead: 0, singles_lane: false, singles_first_every: none })
+}
+
+test "the signs' timing comes from the file" {
+  signs = `"signs": {"refresh_minutes": 3, "delay_minutes": 7}, "plans"`
+  expect parsed(valley_json.replace(`"plans"`, signs)).signs
+    == SignTiming { refresh_minutes: 3, delay_minutes: 7 }
 }
 
 test "chairs keep their hourly rate when it doesn't divide an hour" {

@@ -35,3 +35,18 @@ test "a verdict says where the queues went" {
     == "p: Fills chairs. Shortens the queues.\n  Shorter waits at A\n"
   expect verdict("p", Effects { ..moved, stranded: :rises }).ends_with("More guests are stranded\n")
 }
+
+fn headline(riders: Trend, wait: Trend, shorter: List<Text>, longer: List<Text>) -> Text {
+  verdict("p", Effects { riders, wait, stranded: :unclear, shorter, longer }).lines()[0]
+}
+
+test "a plan that does harm is said to" {
+  expect headline(:falls, :rises, each([], ["A"]), each([], ["B"]))
+    == "p: Leaves chairs emptier. Lengthens the queues overall."
+}
+
+test "queues are only said to move if one gets shorter and another longer" {
+  expected = "p: Fills chairs. Changes some queues, but not clearly the overall wait."
+  expect headline(:rises, :unclear, ["A"], []) == expected
+  expect headline(:rises, :unclear, [], ["B"]) == expected
+}
