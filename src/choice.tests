@@ -12,7 +12,7 @@ data Scene {
 }
 
 // Lists all that the party chose in many tries.
-fn choices(scene: Scene, resort: Resort = valley()) -> Text {
+fn choices(scene: Scene, resort: Resort = valley(), tries: Int = 100) -> Text {
   map = PisteMap(resort)
   var signs = no_waits(resort), rng = random.new(1), seen = Set<Text>()
   signs[samples.lift(resort, "Front")] = scene.front * 60
@@ -29,7 +29,7 @@ fn choices(scene: Scene, resort: Resort = valley()) -> Text {
 
   station = samples.station(resort, scene.station)
   here = Situation { party, ability: scene.ability, station, now: scene.now, signs }
-  for _ in 0..100 {
+  for _ in 0..tries {
     seen.add(match choose(map, here, edit rng) {
       :go(:ski(run)) => resort.runs[run].name
       :go(:ride(lift)) => resort.lifts[lift].name
@@ -51,6 +51,14 @@ test "a party spreads over the runs that it can ski" {
 test "the signs steer a party to the shorter queue" {
   expect choices(Scene { station: "Peak", now: at(10, 0), front: 7 }) == "Gully"
   expect choices(Scene { station: "Peak", now: at(10, 0), back: 7 }) == "Road"
+}
+
+test "a whim can outweigh a wait that's longer by nearly all of whim_minutes, and no more" {
+  var fickle = valley()
+  fickle.guests.whim_minutes = 40
+  scene = Scene { station: "Peak", now: at(9, 30) }
+  expect choices(Scene { ..scene, front: 37 }, fickle, tries: 3000) == "Gully Road"
+  expect choices(Scene { ..scene, front: 41 }, fickle, tries: 3000) == "Gully"
 }
 
 test "a party keeps out of the bowl unless it has its margin to spare" {
@@ -81,4 +89,12 @@ test "a lift that goes downhill is only taken to get home" {
   scene = Scene { station: "Peak", now: at(10, 0), front: 30 }
   expect choices(scene, parsed(text)) == "Road"
   expect choices(Scene { ..scene, heads_home: at(10, 0) }, parsed(text)) == "Back"
+}
+
+test "a lift that's level is ridden for fun, like one that climbs" {
+  var flat = valley()
+  (village, bowl) = (samples.station(flat, "Village"), samples.station(flat, "Bowl"))
+  flat.stations[bowl].altitude = flat.stations[village].altitude
+  flat.lifts[samples.lift(flat, "Front")].top = bowl
+  expect choices(Scene { station: "Village", now: at(10, 0) }, flat) == "Front"
 }

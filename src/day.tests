@@ -137,3 +137,11 @@ test "a seed repeats its day, and brings the same guests under each plan" {
   expect other_drawn == drawn and other_log != log
   expect recorded(sample, sample.plans[0], 8).0 != drawn
 }
+
+test "the same guests have different luck under another seed" {
+  var sample = uniform(40, 1, at(9, 0), Abilities { black: 1 })
+  sample.guests.stay_minutes = Stay { shortest: 120, longest: 120 }
+  (drawn, log) = recorded(sample, sample.plans[0], 1)
+  (other_drawn, other_log) = recorded(sample, sample.plans[0], 2)
+  expect other_drawn == drawn and other_log != log
+}
