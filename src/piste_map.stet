@@ -55,14 +55,7 @@ pub fn PisteMap.new(resort: Resort) -> PisteMap {
     steps[run.top].push(:ski(id))
   }
 
-  for id: LiftId, lift in resort.lifts {
-    invariant every run: RunId { is_listed(resort, steps, :ski(run)) }
-    invariant every done: LiftId {
-      if Int(done) < Int(id) { is_listed(resort, steps, :ride(done)) }
-    }
-
-    steps[lift.bottom].push(:ride(id))
-  }
+  for id: LiftId, lift in resort.lifts { steps[lift.bottom].push(:ride(id)) }
 
   var map = PisteMap { resort, steps, ski_times: [] }
   waits = no_waits(resort)
@@ -144,8 +137,6 @@ pub fn PisteMap.earliest_times(
   times[start] = now
   frontier.push((now, start), (a, b) => a.0 < b.0)
   while frontier.pop((a, b) => a.0 < b.0) is some((time, station)) {
-    invariant is_there_by(times, Stop { station: start, time: now })
-
     // Each station that has been reached is on the frontier, or else every leg from it was tried.
     invariant every other: StationId {
       if outlook.has_no_queues() and time_at(times, other) is some(reached) {

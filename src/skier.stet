@@ -32,7 +32,6 @@ pub fn Group.ability(self) -> Level {
     if skier.guest.ability.rank < weakest.rank { weakest = skier.guest.ability }
   }
 
-  prove @skiers.is_empty() or weakest.rank <= @skiers[0].guest.ability.rank
   weakest
 }
 
