@@ -5,6 +5,7 @@ SPEC.md is a short brief. These are the guesses that would most change the resul
 
 - **What happens to the queue at closing time?** It's turned away. A resort that loads everyone who is already in line would strand fewer guests than this reports.
 - **Must a guest get back to the station where they arrived?** Yes. There's no ski bus, so a guest who can only reach another village is stranded.
+- **Is a strong skier stranded with their friends?** Yes. A party stays together, so rule 5 is read for the party: all of it is stranded if its weakest skier has no way home, even where the others could ski home alone.
 - **How is a party that's larger than a chair loaded?** It takes whole chairs at the front of the main lane, and the rest of it rides together on one more. That needs no agreement.
 
 ## Rules that must always hold

@@ -79,15 +79,29 @@ It's JSON, so start from a copy of [examples/alp-sura.json](examples/alp-sura.js
 
 ## What's proved, and what's tested
 **Proved:**
-- A chair never exceeds its seats.
-- A party that fits on one chair is split only if it agreed to use the singles lane.
+- No chair is sent up with more skiers than its own lift has seats.
+- A party that fits on one of that lift's chairs is split only if it agreed to use the singles lane.
 - Loading a chair or closing a lift loses nobody from the count. No chair is loaded empty while anyone waits, or with a free seat while the singles lane waits.
 - Nobody is sent down a run above their ability.
+- A party is only stranded if one of its skiers has no way home: no chain of open lifts and of runs within their ability, even at top speed and with no queues. [src/journey.stet](src/journey.stet) defines that.
+- The guests who are drawn for a day depend on the file and the seed, and not on the plan.
 
-**Enforced by the compiler:** a skier can't be copied or dropped, so each is held by exactly one queue, chair, run or station until their day ends. That none is left over at the end is checked on every run.
+**Where the proofs stop:** they cover the steps that load a chair, send a party down a run and end its day. They take the party, its home and its station as they're handed to those steps, and say nothing about the events that are then recorded, or the reports that are made from those. Nor do they show that a party's way home is the quickest, or that `compare` gives each plan the same seeds. All of that is tested.
 
-**Only tested:**
-- That each guest becomes just one skier, that each gate gets its own lift's seats, and that every move starts where the last one ended and takes the right time. An independent audit follows every event at 400 generated resorts, and also checks that nobody is stranded who could still get home.
-- Reading the file, drawing the guests, the order of boarding, the signs, the choice of lifts, and all of the reports' figures and verdicts.
+**Enforced by the compiler:**
+- A skier can't be copied or dropped, and none is made once the day has begun. So each is held by exactly one queue, chair, run or station until their day ends.
+- The simulation and the reports can't read the clock or draw a random number that doesn't come from a seed.
+
+**Checked on every run:** that no skier is left over at the end of the day.
+
+**Only tested,** by independent audits that follow every event at 400 generated resorts:
+- Each guest becomes just one skier, a party moves on together, and every move starts where the last one ended and takes the right time. The recorded events keep the rules about seats, parties, ability and stranding too.
+- Each chair takes just the parties that the plan's gate rules call for.
+- The signs are measured and posted on time, and show the main lane's wait.
+- Each choice of lane, lift, run or way home is one that the rules in NOTES.md allow.
+
+**Also only tested:**
+- Every figure in the tables of `day`, which is worked out again from the events at 100 generated resorts.
+- Reading the file, drawing the guests and their speeds, the rows of `moves`, and the figures, thresholds and verdicts of `compare`, all by examples.
 
 The guests' behavior is a model, and hasn't been fitted to a real resort's counts.
