@@ -102,6 +102,6 @@ It's JSON, so start from a copy of [examples/alp-sura.json](examples/alp-sura.js
 
 **Also only tested:**
 - Every figure in the tables of `day`, which is worked out again from the events at 100 generated resorts.
-- Reading the file, drawing the guests and their speeds, the rows of `moves`, and the figures, thresholds and verdicts of `compare`, all by examples.
+- Reading the file, drawing the guests and their speeds, the rows of `moves`, and the figures, thresholds and verdicts of `compare`, mostly by examples.
 
 The guests' behavior is a model, and hasn't been fitted to a real resort's counts.
