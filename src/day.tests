@@ -2,7 +2,9 @@ import ./audit { audit }
 import ./choice_audit { audit_choices }
 import ./queue_audit { audit_queues }
 import ./resort { Abilities, Resort, SizeShare, Stay, Wave }
-import ./samples { at, random_resort, valley }
+import ./samples { at, parsed, random_resort, valley }
+
+const short_cut: Str = embed "../test/data/short-cut.json"
 
 // Everyone is in a party of the same size, arrives at the same time and skis at the map's speed.
 fn uniform(guests: u16, party_size: u8, arrives: Int, ability: Abilities) -> Resort {
@@ -51,21 +53,31 @@ test "a lift finishes loading a party at closing time, and turns away the next" 
   expect story(sample, 9) == "11:58 queues for Front, 12:00 leaves"
 }
 
-// Pairs ski into the bowl twice as fast as the back lift can take them out.
-fn stranded_with_sign_delay(delay_minutes: u8) -> Int {
-  var sample = uniform(120, 2, at(9, 30), Abilities { red: 1 }), stranded = 0
-  sample.signs.delay_minutes = delay_minutes
-  sample.guests.whim_minutes = 5
-  sample.guests.margin_minutes = 10
-  _ = simulate_day(PisteMap(sample), sample.plans[0], 1, (_, event) => {
+fn stranded_guests(sample: Resort, seed: Int = 1) -> Int {
+  var stranded = 0
+  _ = simulate_day(PisteMap(sample), sample.plans[0], seed, (_, event) => {
     if event is :moved(_, :stranded(_)) { stranded += 1 }
   })
 
   stranded
 }
 
+// Pairs ski into the bowl twice as fast as the back lift can take them out.
+fn stranded_with_sign_delay(delay_minutes: u8) -> Int {
+  var sample = uniform(120, 2, at(9, 30), Abilities { red: 1 })
+  sample.signs.delay_minutes = delay_minutes
+  sample.guests.whim_minutes = 5
+  sample.guests.margin_minutes = 10
+  stranded_guests(sample)
+}
+
 test "stale signs send guests into a queue that won't clear before closing" {
   expect stranded_with_sign_delay(0) == 0 and stranded_with_sign_delay(25) > 0
+}
+
+// A blue run leads straight home, but it's five minutes quicker by way of the back lift.
+test "nobody gambles on a closing lift to be home a little sooner" {
+  expect stranded_guests(parsed(short_cut)) == 0
 }
 
 fn recorded(sample: Resort, plan: Plan, seed: Int) -> (Crowd, List<(Int, Event)>) {
