@@ -2,7 +2,7 @@ import ./audit { audit }
 import ./choice_audit { audit_choices }
 import ./queue_audit { audit_queues }
 import ./resort { Abilities, Resort, SizeShare, Stay, Wave }
-import ./samples { at, parsed, random_resort, valley }
+import ./samples { at, parsed, random_resort, random_resort_without_queues, valley }
 
 const short_cut: Str = embed "../test/data/short-cut.json"
 
@@ -78,6 +78,12 @@ test "stale signs send guests into a queue that won't clear before closing" {
 // A blue run leads straight home, but it's five minutes quicker by way of the back lift.
 test "nobody gambles on a closing lift to be home a little sooner" {
   expect stranded_guests(parsed(short_cut)) == 0
+}
+
+test "nobody is stranded if the margin covers all that can delay them" {
+  set_time_limit(120s)
+  seeds = List.filled_by(400, seed => seed)
+  expect seeds.filter(seed => stranded_guests(random_resort_without_queues(seed), seed) > 0) == []
 }
 
 fn recorded(sample: Resort, plan: Plan, seed: Int) -> (Crowd, List<(Int, Event)>) {

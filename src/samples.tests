@@ -87,6 +87,38 @@ pub fn random_resort(seed: Int) -> Resort {
   made
 }
 
+// Makes a resort with many ways home from its peak, whose lifts close at different times. Each
+// chair takes all who are waiting, so only a slow descent can make a party much later than it
+// planned. At 70% of the map's speed a run takes under 10 minutes more, and the margin covers four
+// of those.
+pub fn random_resort_without_queues(seed: Int) -> Resort {
+  var rng = random.new(seed), made = valley()
+  made.stations = List.filled_by(5, i => Station { name: "s{i}", altitude: i })
+  (home, peak) = (StationId.at(made.stations, 3), StationId.at(made.stations, 4))
+  made.lifts = List.filled_by(10, i => Lift {
+    ..random_lift("l{i}", made, edit rng),
+    seats: 100,
+    chairs_per_hour: 120,
+    closes: at(11, rng.below(120)),
+  })
+
+  made.lifts[0] = Lift { ..made.lifts[0], bottom: home, top: peak, closes: at(13, 0) }
+  made.runs = List.filled_by(12, i => Run {
+    ..random_run("r{i}", made, edit rng),
+    level: :blue,
+    seconds: 60 * rng.between(1, 20),
+  })
+
+  made.arrivals = [Wave { station: home, starts: at(10, 0), ends: at(12, 0), guests: 300 }]
+  made.guests.stay_minutes = Stay { shortest: 0, longest: 60 }
+  made.guests.speed_spread_percent = 30
+  made.guests.margin_minutes = 40
+  made.signs.refresh_minutes = 24 * 60
+  gates = SideTable<LiftId, Gate>.filled(made.lifts, Gate { look_ahead: 1 })
+  made.plans = [Plan { name: "share", gates }]
+  made
+}
+
 // Returns two stations, the lower one first.
 fn random_pair(made: Resort, edit rng: Rng) -> (StationId, StationId) {
   high = rng.between(1, made.stations.size - 1)
