@@ -27,7 +27,8 @@ SPEC.md is a short brief. These are the guesses that would most change the resul
 - At each station, a party picks the lift with the shortest posted wait, plus a random whim, among those that it can ski to. It takes any suitable run that leads there.
 - It only picks a lift if, by the signs, it would board before its stay ends and could still get home, with its margin to spare at each lift. If no lift will do, it heads home, perhaps with no ride at all.
 - A lift that goes downhill is only used to get home.
-- A party heads home by the way that the signs make quickest. It's stranded once even the fastest skier, meeting no queues, couldn't get there on runs within the party's ability.
+- A party heads home by the way that the signs make quickest, among those with its margin to spare at each lift. If there's none, it takes the one with the most to spare.
+- If the signs rule out every way home, a party chooses again as the fastest skier would, meeting no queues. It's stranded once even that skier couldn't get there on runs within the party's ability.
 - Signs show the main lane's wait, estimated from its length and the last 30 chairs. They show no wait until the first reading, which is taken at midnight.
 - A party that agreed takes the singles lane only if that looks quicker for all of it, judging by both lanes as they are. Nobody changes lanes or gives up on a queue.
 

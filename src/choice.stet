@@ -110,8 +110,26 @@ fn has_time_for(
     and time_home(map, here, :ride(lift), joins, outlook) is not none
 }
 
-// Returns the first step of the quickest way home.
+// Returns the first step of the quickest way home that keeps as much of the party's margin as any
+// does. A party that has fallen behind its plan thus doesn't give up the rest to be home sooner.
 fn step_home(map: PisteMap, here: Situation, outlook: Outlook) -> Step? {
+  claim if result is some(step) { map.allows(step, here.ability) }
+  claim if result is none and outlook.has_no_queues() and here.station != here.party.home {
+    has_no_way_home(map, here, outlook.speed)
+  }
+
+  whole = map.resort.guests.margin_minutes * 60
+  with_margin = quickest_step_home(map, here, Outlook { ..outlook, margin: whole })
+  if with_margin is not none { return with_margin }
+
+  margin = whole.partition_point(seconds => {
+    quickest_step_home(map, here, Outlook { ..outlook, margin: seconds + 1 }) is not none
+  })
+
+  quickest_step_home(map, here, Outlook { ..outlook, margin })
+}
+
+fn quickest_step_home(map: PisteMap, here: Situation, outlook: Outlook) -> Step? {
   claim if result is some(step) { map.allows(step, here.ability) }
   claim if result is none and outlook.has_no_queues() and here.station != here.party.home {
     has_no_way_home(map, here, outlook.speed)

@@ -1,5 +1,5 @@
-import ./resort { Resort }
-import ./samples { at, parsed, valley, valley_json }
+import ./resort { Lift, Resort }
+import ./samples { at, parsed, short_cut, valley, valley_json }
 
 // A party from the village. `front` and `back` are the minutes that those lifts' signs show.
 data Scene {
@@ -71,6 +71,30 @@ test "a party that has had enough takes the quickest way home" {
   expect choices(Scene { ..scene, ability: :black }) == "Wall"
   expect choices(Scene { ..scene, station: "Bowl" }) == "Back"
   expect choices(Scene { ..scene, station: "Village" }) == "leave"
+}
+
+// The gully takes 12 minutes, the back lift closes at 16:00, and the margin is 45 minutes.
+test "a party only takes a short cut home with its margin to spare" {
+  scene = Scene { station: "Peak", now: at(15, 3), heads_home: at(15, 0) }
+  expect choices(Scene { ..scene, now: at(15, 3) - 1 }, short_cut()) == "Gully"
+  expect choices(scene, short_cut()) == "Road"
+  expect choices(Scene { ..scene, now: at(15, 0), back: 3 }, short_cut()) == "Road"
+}
+
+test "if no way home has the whole margin, a party takes the one with the most to spare" {
+  // The front lift now goes slowly down in place of the road. It closes at 16:30.
+  var resort = short_cut()
+  resort.runs.retain(run => run.name != "Road")
+  edit front = resort.lifts[0]
+  front = Lift { ..front, bottom: front.top, top: front.bottom, ride_seconds: at(0, 30) }
+
+  scene = Scene { station: "Peak", now: at(15, 46), heads_home: at(15, 0) }
+  expect choices(scene, resort) == "Front"
+  expect choices(Scene { ..scene, front: 41 }, resort) == "Front"
+  expect choices(Scene { ..scene, front: 42 }, resort) == "Gully"
+
+  // The signs rule out both. The front one may be wrong, but only a racer could make the back lift.
+  expect choices(Scene { ..scene, now: at(15, 50), front: 45 }, resort) == "Front"
 }
 
 test "a party tries its only lift whatever the sign says, and is stranded once it has closed" {

@@ -58,11 +58,11 @@ fn Crossroads.fair_moves(self) -> List<Move> {
   }
 
   if @station == @party.home { return [:leave] }
-  by_the_signs = @quickest_moves_home(Guess { waits: @signs })
+  by_the_signs = @moves_home(Guess { waits: @signs })
   if not by_the_signs.is_empty() { return by_the_signs }
 
   waits = @signs.map(_ => 0)
-  at_best = @quickest_moves_home(Guess { waits, speed: 100 + @resort.guests.speed_spread_percent })
+  at_best = @moves_home(Guess { waits, speed: 100 + @resort.guests.speed_spread_percent })
   if at_best.is_empty() { [:stranded] } else { at_best }
 }
 
@@ -101,6 +101,32 @@ fn Crossroads.ski_seconds(self, start: StationId, goal: StationId) -> Int? {
 }
 
 fn Crossroads.can_ski(self, run: Run) -> Bool { Int(run.level) <= Int(@weakest) }
+
+fn Crossroads.moves_home(self, guess: Guess) -> List<Move> {
+  margin = @most_to_spare(@station, @now, guess) else return []
+  @quickest_moves_home(Guess { ..guess, margin })
+}
+
+// Returns the most seconds, up to the margin, that one way home has to spare at all of its lifts.
+fn Crossroads.most_to_spare(
+  self,
+  station: StationId,
+  time: Int,
+  guess: Guess,
+  visited: [StationId] = [],
+) -> Int? {
+  if station == @party.home { return 60 * @resort.guests.margin_minutes }
+  if visited.has(station) { return none }
+  spares = @moves_from(station).filter_map(move => {
+    (next, ends) = try @after(move, time, guess)
+    later = try @most_to_spare(next, ends, guess, visited + [station])
+    :queue(id) = move else return later
+    boards = ends - @resort.lifts[id].ride_seconds
+    min(later, @resort.lifts[id].closes - 1 - boards)
+  })
+
+  spares.max()
+}
 
 fn Crossroads.quickest_moves_home(self, guess: Guess) -> List<Move> {
   soonest = @time_home(@station, @now, guess) else return []

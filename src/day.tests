@@ -2,9 +2,7 @@ import ./audit { audit }
 import ./choice_audit { audit_choices }
 import ./queue_audit { audit_queues }
 import ./resort { Abilities, Resort, SizeShare, Stay, Wave }
-import ./samples { at, parsed, random_resort, random_resort_without_queues, valley }
-
-const short_cut: Str = embed "../test/data/short-cut.json"
+import ./samples { at, random_resort, random_resort_without_queues, short_cut, valley }
 
 // Everyone is in a party of the same size, arrives at the same time and skis at the map's speed.
 fn uniform(guests: u16, party_size: u8, arrives: Int, ability: Abilities) -> Resort {
@@ -75,9 +73,8 @@ test "stale signs send guests into a queue that won't clear before closing" {
   expect stranded_with_sign_delay(0) == 0 and stranded_with_sign_delay(25) > 0
 }
 
-// A blue run leads straight home, but it's five minutes quicker by way of the back lift.
 test "nobody gambles on a closing lift to be home a little sooner" {
-  expect stranded_guests(parsed(short_cut)) == 0
+  expect stranded_guests(short_cut()) == 0
 }
 
 test "nobody is stranded if the margin covers all that can delay them" {

@@ -38,6 +38,11 @@ pub const valley_json = """
 
 pub fn valley() -> Resort { parsed(valley_json) }
 
+const short_cut_json: Str = embed "../test/data/short-cut.json"
+
+// A blue run leads straight home, but it's five minutes quicker by way of the back lift.
+pub fn short_cut() -> Resort { parsed(short_cut_json) }
+
 pub fn parsed(text: Str) -> Resort {
   resort_file.parse(text) catch e { panic("a sample isn't valid: {e.message}") }
 }
