@@ -107,6 +107,14 @@ test "every plan's figures are those of the same consecutive seeds" {
   expect row_of(compare(sample, 5, 3), plan.name) == figures.join(" ")
 }
 
+fn stranded_cell(days: [Outcome]) -> Text {
+  row_of(overview([Trial { plan: "mine", days }]), "mine").cut_last(' ').1 else panic("no cells")
+}
+
+test "three guests stranded on one day in a hundred aren't shown as none" {
+  expect stranded_cell([day_with(stranded: 3)] + List.filled(99, day_with())) == "<0.1"
+}
+
 test "each lift's row has its own mean wait under each plan" {
   sample = valley()
   name = each("Front", "Back")
