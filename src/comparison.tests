@@ -115,6 +115,23 @@ test "three guests stranded on one day in a hundred aren't shown as none" {
   expect stranded_cell([day_with(stranded: 3)] + List.filled(99, day_with())) == "<0.1"
 }
 
+test "the stranded figure is the daily mean, and only 0 if nobody was stranded" (
+  counts: List<u8>,
+  quiet_days: u16,
+) {
+  days = counts.map(count => day_with(stranded: count))
+    + List.filled(1 + Int(quiet_days) / 8, day_with())
+  total = days.sum(day => day.stranded)
+  cell = stranded_cell(days)
+  expect (cell == "0.0") == (total == 0)
+  if cell == "<0.1" {
+    expect 0 < 10 * total < days.size
+  } else {
+    tenths = cell.replace(".", "").to_int() else panic("{cell} isn't a number")
+    expect 2 * (tenths * days.size - 10 * total).abs() <= days.size
+  }
+}
+
 test "each lift's row has its own mean wait under each plan" {
   sample = valley()
   name = each("Front", "Back")
