@@ -40,6 +40,7 @@ SPEC.md is a short brief. These are the guesses that would most change the resul
 **Reports**
 - Waits are counted for each skier, from joining the queue or from the opening if that's later, until boarding or being turned away.
 - A chair's wasted seats are its empty ones, up to the number of skiers that it left waiting.
+- `compare` shows 0.0 stranded only if nobody was on any of its days. A mean that would round to that is shown as `<0.1`.
 - `compare` uses consecutive seeds, so `day --seed` shows any one of its days.
 - A verdict only names a change that passes a paired t-test over the days, at 99%. A wait also has to change by 10% and 15 seconds, and "fills chairs" takes 2% more riders.
 

@@ -81,7 +81,7 @@ fn overview(trials: [Trial]) -> Text {
       rounded_mean(days.sum(day => day.wasted_seats), days.size),
       mean_minutes(days.map(day => day.waiting)),
       ratio(riders, days.sum(day => day.guests)),
-      ratio(days.sum(day => day.stranded), days.size),
+      mean_stranded(days.sum(day => day.stranded), days.size),
     ])
   }
 
@@ -152,3 +152,9 @@ fn mean_minutes(days: [Waiting]) -> Text {
 }
 
 fn rounded_mean(total: Int, days: Int) -> Text { ((total + days / 2) / days).with_commas() }
+
+// A reader takes 0.0 to mean that the plan strands nobody, so a rare stranding isn't rounded away.
+fn mean_stranded(total: Int, days: Int) -> Text {
+  mean = ratio(total, days)
+  if mean == "0.0" and total > 0 { "<0.1" } else { mean }
+}
