@@ -83,6 +83,7 @@ It's JSON, so start from a copy of [examples/alp-sura.json](examples/alp-sura.js
 - A party that fits on one of that lift's chairs is split only if it agreed to use the singles lane.
 - Loading a chair or closing a lift loses nobody from the count. No chair is loaded empty while anyone waits, or with a free seat while the singles lane waits.
 - Nobody is sent down a run above their ability.
+- A party whose day ends away from home is counted as stranded, and never as home.
 - A party is only stranded if one of its skiers has no way home: no chain of open lifts and of runs within their ability, even at top speed and with no queues. [src/journey.stet](src/journey.stet) defines that.
 - The guests who are drawn for a day depend on the file and the seed, and not on the plan.
 

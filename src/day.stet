@@ -140,8 +140,8 @@ fn Day.move_on(edit self, take group: Group, station: StationId) {
   match choose(@map, here, edit @luck[party.id]) {
     :go(:ride(lift)) => @join_queue(group, lift)
     :go(:ski(run)) => @send_down(group, run)
-    :leave => @end_day(group, :home)
-    :stranded => @end_day(group, :stranded(station))
+    :leave => @end_day(group, station, :home)
+    :stranded => @end_day(group, station, :stranded(station))
   }
 }
 
@@ -174,7 +174,10 @@ fn Day.send_down(edit self, take group: Group, id: RunId) {
 }
 
 // This is the only way for a skier's day to end.
-fn Day.end_day(edit self, take group: Group, place: Place) {
+fn Day.end_day(edit self, take group: Group, at: StationId, place: Place) {
+  // A party is only counted as home if that's where it is. Anywhere else, it's stranded.
+  proved require place == if at == group.party.home { :home } else { :stranded(at) }
+
   // A party is only stranded if one of it has no way home, even at top speed and with no queues.
   proved require if place is :stranded(station) {
     speed = 100 + @map.resort.guests.speed_spread_percent
