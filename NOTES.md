@@ -3,10 +3,13 @@
 ## Open questions
 SPEC.md is a short brief. These are the guesses that would most change the results.
 
-- **What happens to the queue at closing time?** It's turned away. A resort that loads everyone who is already in line would strand fewer guests than this reports.
+- **What happens to the queue at closing time?** It's turned away. A resort that loads everyone who is already in line would strand fewer guests than this reports. In the example's first 10 days under `today`, every stranded guest had been turned away from a queue.
 - **Must a guest get back to the station where they arrived?** Yes. There's no ski bus, so a guest who can only reach another village is stranded.
 - **Is a strong skier stranded with their friends?** Yes. A party stays together, so rule 5 is read for the party: all of it is stranded if its weakest skier has no way home, even where the others could ski home alone.
 - **How is a party that's larger than a chair loaded?** It takes whole chairs at the front of the main lane, and the rest of it rides together on one more. That needs no agreement.
+- **On the singles lane's turn, may the main lane's first party take the seats that are left?** Not at `look_ahead` 0, so one single can have a six-seater while a pair waits. That counts against such plans: with a turn on every third chair the example fills 63% of its seats, and would fill 66% if the pair could board.
+- **Do guests know when a lift's last chair leaves?** No, they only know when it closes. That suits a chairlift, but a cable car that leaves every 30 minutes strands guests who come after its last trip, unless `margin_minutes` covers the gap.
+- **Should a verdict warn of any rise in stranded guests?** It only names one that passes the t-test. Strandings come in bursts on a few days, so a large change can go unnamed, as the example's fall from 64.2 a day to 0.0 does. And its `singles` plan, which strands nobody in 10 days, strands 3.5 a day over 1,000.
 
 ## Rules that must always hold
 1. A chair never carries more skiers than it has seats.

@@ -67,7 +67,7 @@ It's JSON, so start from a copy of [examples/alp-sura.json](examples/alp-sura.js
 | `stay_minutes` | 240 to 480 | The `shortest` and `longest` time before a party heads home. |
 | `speed_spread_percent` | 30 | How far a skier's speed can be from the average. |
 | `whim_minutes` | 6 | The most extra waiting that a party will accept for a lift that it fancies. At 0, everyone follows the signs. |
-| `margin_minutes` | 10 | How long before a lift closes a party wants to be on it. |
+| `margin_minutes` | 10 | How long before a lift closes a party wants to be on it, on the way home too. |
 
 | In a gate | Default | Meaning |
 |-|-|-|
@@ -87,7 +87,7 @@ It's JSON, so start from a copy of [examples/alp-sura.json](examples/alp-sura.js
 - A party is only stranded if one of its skiers has no way home: no chain of open lifts and of runs within their ability, even at top speed and with no queues. [src/journey.stet](src/journey.stet) defines that.
 - The guests who are drawn for a day depend on the file and the seed, and not on the plan.
 
-**Where the proofs stop:** they cover the steps that load a chair, send a party down a run and end its day. They take the party, its home and its station as they're handed to those steps, and say nothing about the events that are then recorded, or the reports that are made from those. Nor do they show that a party's way home is the quickest, or that `compare` gives each plan the same seeds. All of that is tested.
+**Where the proofs stop:** they cover the steps that load a chair, send a party down a run and end its day. They take the party, its home and its station as they're handed to those steps, and say nothing about the events that are then recorded, or the reports that are made from those. Nor do they show that a run or a lift starts where the party is, that a party picks a safe way home while it still has one, or that `compare` gives each plan the same seeds. All of that is tested.
 
 **Enforced by the compiler:**
 - A skier can't be copied or dropped, and none is made once the day has begun. So each is held by exactly one queue, chair, run or station until their day ends.
@@ -102,6 +102,7 @@ It's JSON, so start from a copy of [examples/alp-sura.json](examples/alp-sura.js
 - Each choice of lane, lift, run or way home is one that the rules in NOTES.md allow.
 
 **Also only tested:**
+- Nobody is stranded at 400 generated resorts that have no queues, and a margin that covers the slowest skier.
 - Every figure in the tables of `day`, which is worked out again from the events at 100 generated resorts.
 - Reading the file, drawing the guests and their speeds, the rows of `moves`, and the figures, thresholds and verdicts of `compare`, mostly by examples.
 
