@@ -62,9 +62,6 @@ fn Audit.check_move(self, guest: Guest, party: Party, last: Sighting, next: Sigh
       expect lane == :main or (party.agrees_to_singles and @plan.gates[id].singles_lane)
     }
     (:queue(id, _), :chair(boarded)) => expect id == boarded
-    (:queue(id, _), :station(station)) => {
-      expect (station, next.since) == (@resort.lifts[id].bottom, @resort.lifts[id].closes)
-    }
     (:chair(id), :station(station)) => {
       expect (station, elapsed) == (@resort.lifts[id].top, @resort.lifts[id].ride_seconds)
     }
@@ -100,6 +97,7 @@ fn Audit.see_chair(edit self, time: Int, departure: Departure) {
   lift = @resort.lifts[departure.lift]
   expect time == lift.opens + @chairs_by_lift[Int(departure.lift)] * 3600 / lift.chairs_per_hour
   expect departure.riders == @boarding.size and departure.riders <= lift.seats
+  expect time < lift.closes or departure.riders > 0
   expect departure.left_waiting
     == @sightings.count(seen => seen?.place is some(:queue(id, _)) and id == departure.lift)
 
@@ -107,7 +105,6 @@ fn Audit.see_chair(edit self, time: Int, departure: Departure) {
     party = @crowd.parties[rider.party]
     is_split = @boarding.count(other => other.party == party.id) < party.size
     expect not is_split or party.size > lift.seats or party.agrees_to_singles
-    expect time < lift.closes or is_split
   }
 
   @boarding.clear()

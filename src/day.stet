@@ -34,7 +34,6 @@ type Task =
   | reach(Skier, StationId)
   | load_chair(LiftId, Size)
   | unload_chair(LiftId, Chair)
-  | close(LiftId)
   | measure_queue(LiftId)
   | post_sign(LiftId, Int)
 
@@ -66,9 +65,6 @@ fn Day.new(map: PisteMap, plan: Plan, drawn: Crowd, seed: i128) -> Day {
   var agenda = Agenda.new<Task>(), lanes = List<Lanes>(), gathering = List<List<Skier>>()
   for id: LiftId, lift in resort.lifts {
     lanes.push(Lanes(lift.seats, plan.gates[id]))
-
-    // Added now, the closing comes before any chair in the same second.
-    agenda.add(lift.closes, :close(id))
     agenda.add(lift.opens, :load_chair(id, 0))
     agenda.add(0, :measure_queue(id))
   }
@@ -110,7 +106,6 @@ fn Day.perform(edit self, take task: Task) {
     :reach(skier, station) => @reach(skier, station)
     :load_chair(lift, number) => @load_chair(lift, number)
     :unload_chair(lift, chair) => @all_reach(chair.unload(), @map.resort.lifts[lift].top)
-    :close(lift) => @all_reach(@lanes[Int(lift)].close(), @map.resort.lifts[lift].bottom)
     :measure_queue(lift) => @measure_queue(lift)
     :post_sign(lift, wait) => @post_sign(lift, wait)
   }
@@ -199,7 +194,7 @@ fn Day.load_chair(edit self, id: LiftId, number: Size) {
   lift = @map.resort.lifts[id]
   edit lanes = @lanes[Int(id)]
 
-  // After closing, a lift only runs for the rest of a party that has begun to board.
+  // Nobody joins from closing time on, so once the lanes are empty the lift can stop for good.
   if @agenda.now >= lift.closes and lanes.waiting() == 0 { return }
 
   main_before = lanes.size_of(:main)

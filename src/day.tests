@@ -1,7 +1,7 @@
 import ./audit { audit }
 import ./choice_audit { audit_choices }
 import ./queue_audit { audit_queues }
-import ./resort { Abilities, Resort, SizeShare, Stay, Wave }
+import ./resort { Abilities, Gate, Lift, Resort, SizeShare, Station, Stay, Wave }
 import ./samples { at, random_resort, random_resort_without_queues, short_cut, valley }
 
 // Everyone is in a party of the same size, arrives at the same time and skis at the map's speed.
@@ -44,11 +44,11 @@ test "a party waits for the opening and its chair, laps until it has had enough,
       + "9:26 queues for Front, 9:26 boards, 9:31 skis Road, 9:51 leaves"
 }
 
-test "a lift finishes loading a party at closing time, and turns away the next" {
+test "a lift runs on after closing for everyone who is in line" {
   sample = uniform(18, 9, at(11, 58) + 30, Abilities { blue: 1 })
   expect story(sample, 8) == "11:58 queues for Front, 11:59 boards, 12:06 skis Road, 12:26 leaves"
   expect story(sample, 0) == "11:58 queues for Front, 12:01 boards, 12:06 skis Road, 12:26 leaves"
-  expect story(sample, 9) == "11:58 queues for Front, 12:00 leaves"
+  expect story(sample, 9) == "11:58 queues for Front, 12:04 boards, 12:09 skis Road, 12:29 leaves"
 }
 
 fn stranded_guests(sample: Resort, seed: Int = 1) -> Int {
@@ -61,15 +61,32 @@ fn stranded_guests(sample: Resort, seed: Int = 1) -> Int {
 }
 
 // Pairs ski into the bowl twice as fast as the back lift can take them out.
-fn stranded_with_sign_delay(delay_minutes: u8) -> Int {
+fn crowded_bowl(delay_minutes: u8) -> Resort {
   var sample = uniform(120, 2, at(9, 30), Abilities { red: 1 })
   sample.signs.delay_minutes = delay_minutes
   sample.guests.whim_minutes = 5
   sample.guests.margin_minutes = 10
+  sample
+}
+
+test "nobody is left in a queue that doesn't clear before closing" {
+  expect stranded_guests(crowded_bowl(each(0, 25))) == 0
+}
+
+// The back lift now ends below the peak, at a link that's missed by whoever boards after closing.
+fn stranded_with_sign_delay(delay_minutes: u8) -> Int {
+  var sample = crowded_bowl(delay_minutes)
+  sample.stations.push(Station { name: "Shelf", altitude: 1900 })
+  (shelf, back) = (samples.station(sample, "Shelf"), sample.lifts[1])
+  closes = back.closes + back.ride_seconds
+  sample.lifts[1].top = shelf
+  sample.lifts.push(Lift { ..back, name: "Link", bottom: shelf, ride_seconds: 6, closes })
+  sample.lifts[2].chairs_per_hour = 3600
+  sample.plans[0].gates = SideTable<LiftId, Gate>.filled(sample.lifts, Gate {})
   stranded_guests(sample)
 }
 
-test "stale signs send guests into a queue that won't clear before closing" {
+test "stale signs send guests into a queue that makes them miss the next lift" {
   expect stranded_with_sign_delay(0) == 0 and stranded_with_sign_delay(25) > 0
 }
 

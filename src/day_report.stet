@@ -42,7 +42,7 @@ fn seats(lifts: [NamedLift]) -> Text {
 
 fn waits(lifts: [NamedLift]) -> Text {
   var rows: List<List<Text>> = [
-    ["Lift", "Lane", "Waits", "Mean", "Median", "90%", "Longest", "Turned away"],
+    ["Lift", "Lane", "Waits", "Mean", "Median", "90%", "Longest", "After closing"],
   ]
   for lift in lifts {
     for lane in Lane.all {
@@ -57,7 +57,7 @@ fn waits(lifts: [NamedLift]) -> Text {
         percentile_minutes(seconds, 50),
         percentile_minutes(seconds, 90),
         percentile_minutes(seconds, 100),
-        in_lane.count(wait => wait.was_turned_away).with_commas(),
+        in_lane.count(wait => wait.boarded_after_closing).with_commas(),
       ])
     }
   }

@@ -8,7 +8,7 @@ import ./samples { random_resort }
 import ./tally { tally_day }
 
 data Move { time: Int, guest: Guest, place: Place }
-data Queueing { lift: LiftId, lane: Lane, began: Int, seconds: Int, boarded: Bool }
+data Queueing { lift: LiftId, lane: Lane, began: Int, seconds: Int, is_late: Bool }
 
 // One lift's share of the day, or that of all lifts.
 data Scope { name: Text, chairs: List<Departure>, waits: List<Queueing> }
@@ -47,8 +47,8 @@ fn queueings(lifts: [Lift], day: [Move]) -> List<Queueing> {
   for at, move in day {
     :queue(lift, lane) = move.place else continue
     (began, next) = (max(move.time, lifts[Int(lift)].opens), day[at + 1])
-    boarded = next.place == :chair(lift)
-    waits.push(Queueing { lift, lane, began, seconds: next.time - began, boarded })
+    is_late = next.time >= lifts[Int(lift)].closes
+    waits.push(Queueing { lift, lane, began, seconds: next.time - began, is_late })
   }
 
   waits
@@ -69,7 +69,7 @@ fn wait_rows(scope: Scope) -> List<Text> {
     seconds = waits.map(wait => wait.seconds)
     spread = [50, 90, 100].map(share => covering(seconds, share).map(n => ratio(n, 60)) else "-")
     "{scope.name} {lane.name} {waits.size} {ratio(seconds.sum(), 60 * waits.size)} "
-      + "{spread.join(" ")} {waits.count(wait => not wait.boarded)}"
+      + "{spread.join(" ")} {waits.count(wait => wait.is_late)}"
   })
 }
 

@@ -82,17 +82,6 @@ pub fn Lanes.load(edit self, number: Size) -> Chair {
   chair
 }
 
-// Sends away all who are waiting, apart from a party that has begun to board.
-pub fn Lanes.close(edit self) -> List<Group> {
-  claim every group in result { group.is_whole_party() }
-  claim result.sum(group => group.size()) + @waiting() == old @waiting()
-
-  var turned_away = List<Group>()
-  @main.move_whole_parties(edit turned_away)
-  @singles.move_whole_parties(edit turned_away)
-  turned_away
-}
-
 pub fn Lanes.finish(take self) {
   require @waiting() == 0
 
@@ -172,14 +161,6 @@ fn Line.take_front(edit self, room: Positive) -> Group {
   if @groups[0].size() <= room { return @remove(0) }
   @size -= room
   @groups[0].split_off(room)
-}
-
-fn Line.move_whole_parties(edit self, edit out: List<Group>) {
-  proved require every group in out { group.is_whole_party() }
-  claim every group in out { group.is_whole_party() }
-
-  staying = if @groups.first() is some(front) and not front.is_whole_party() { 1 } else { 0 }
-  while @groups.size > staying { out.push(@remove(staying)) }
 }
 
 fn Line.finish(take self) {

@@ -78,11 +78,3 @@ test "the singles lane takes both the lift's rule and the party's agreement" {
   expect chairs(lanes) == "aa"
   expect (lane == :singles) == (singles_lane and agrees)
 }
-
-test "closing turns away all but the parties that have begun to board" {
-  var lanes = lanes_with(Gate { singles_lane: true }, [3, 9, 2], [3, 1])
-  first = letters(lanes.load(0).unload())
-  second = letters(lanes.load(1).unload())
-  turned_away = letters(lanes.close())
-  expect (first, second, turned_away, chairs(lanes)) == ("aaad", "bbbb", "cce", "bbbb bdd")
-}

@@ -6,6 +6,7 @@ const short_day: [u8] = embed "../test/data/short-day.json"
 const short_day_report: Str = embed "../test/data/short-day.txt"
 const short_day_compared: Str = embed "../test/data/short-day-compared.txt"
 const empty_resort: [u8] = embed "../test/data/empty.json"
+const data_files = embed "../test/data/"
 
 fn with_tool(scene: fn()) {
   broken = valley_json.replace("1500", "2500")
@@ -65,8 +66,8 @@ test "the plan and the seed can be chosen" with scenarios {
   })
 }
 
-// Three pairs start at the top, and ski down for a lift that closes after two chairs. The first two
-// pairs wait 0 and 1 minutes, and the third is turned away after 2.
+// Three pairs start at the top, and ski down for a lift that closes after two chairs. They wait 0,
+// 1 and 2 minutes, so the third pair boards at closing time, and just misses the link home.
 test "day reports the seats, waits, rides and stranded guests" with scenarios {
   with_tool(() => {
     write_file("short.json", short_day)
@@ -109,6 +110,32 @@ test "day and compare use the plan, the seed and the days that were asked for" w
 test "moves says where a guest is stranded" with scenarios {
   with_tool(() => {
     write_file("short.json", short_day)
-    expect run_command("moves short.json").stdout.count(",red,stranded,Lake\n") == 2
+    expect run_command("moves short.json").stdout.count(",red,stranded,Ridge\n") == 2
   })
+}
+
+fn data_file(name: Str) -> Text {
+  (_, bytes) = data_files.first_where(((each, _)) => each == name) else panic("no {name}")
+  bytes.utf8() else panic("{name} isn't text")
+}
+
+// Runs a command on a resort in test/data, and expects the output that's kept beside it.
+fn expect_output(command: Str, resort: Str, output: Str) {
+  with_tool(() => {
+    write_file("resort.json", data_file(resort))
+    expect run_command("{command} resort.json") == CommandResult { stdout: data_file(output) }
+  })
+}
+
+test "the queue in a bowl is carried out, and day counts who boarded after closing" with scenarios {
+  expect_output("day", "bowl.json", "bowl.txt")
+}
+
+test "a half-hourly cable car makes one more trip for a guest who came after its last"
+    with scenarios {
+  expect_output("moves", "cable-car.json", "cable-car.csv")
+}
+
+test "a guest who is carried after closing can still miss the next lift" with scenarios {
+  expect_output("moves", "two-lifts.json", "two-lifts.csv")
 }

@@ -27,10 +27,7 @@ pub fn audit_queues(resort: Resort, plan: Plan, crowd: Crowd, log: [(Int, Event)
       match event {
         :moved(guest, :queue(at, lane)) if at == id => queue.join(crowd.parties[guest.party], lane)
         :moved(guest, :chair(at)) if at == id => queue.boarding.push(guest.party)
-        :moved(guest, :station(_)) if time == lift.closes => {
-          queue.turn_away(crowd.parties[guest.party])
-        }
-        :chair_left(departure) if departure.lift == id => queue.see_chair(time, crowd)
+        :chair_left(departure) if departure.lift == id => queue.see_chair(time)
         :queue_measured(at) if at == id => {
           queue.measured.push(Reading { time, wait: queue.main_wait() })
         }
@@ -39,6 +36,7 @@ pub fn audit_queues(resort: Resort, plan: Plan, crowd: Crowd, log: [(Int, Event)
       }
     }
 
+    expect queue.main.is_empty() and queue.singles.is_empty()
     queue.check_signs(resort.signs)
   }
 }
@@ -58,18 +56,8 @@ fn Queue.join(edit self, party: Party, lane: Lane) {
   line.push(party.id)
 }
 
-// A party that has begun to board stays. Those of it who rode may be reaching the top just now.
-fn Queue.turn_away(edit self, party: Party) {
-  if @count_of(party.id) < party.size { return }
-  @main.retain(id => id != party.id)
-  @singles.retain(id => id != party.id)
-}
-
-fn Queue.see_chair(edit self, time: Int, crowd: Crowd) {
-  if time >= @lift.closes {
-    expect not @boarding.is_empty()
-    expect (@main + @singles).all(id => @count_of(id) < crowd.parties[id].size)
-  }
+fn Queue.see_chair(edit self, time: Int) {
+  expect time < @lift.closes or not (@main + @singles).is_empty()
 
   in_main = @main.size
   due = @load_by_the_rules(@chairs.size + 1)

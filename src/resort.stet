@@ -44,6 +44,7 @@ pub data Lift {
   chairs_per_hour: ChairsPerHour,
   ride_seconds: Positive,
   opens: Int,
+  // When its lanes shut. It runs on until they are empty.
   closes: Int,
 }
 

@@ -22,8 +22,8 @@ pub data LiftTally {
   waits: List<Wait> = [],
 }
 
-// One skier's time in a queue. Leaving out those who were turned away would hide the worst lanes.
-pub data Wait { lane: Lane, began: Int, seconds: Int, was_turned_away: Bool }
+// One skier's time in a queue, which always ends on a chair.
+pub data Wait { lane: Lane, began: Int, seconds: Int, boarded_after_closing: Bool }
 
 pub data Stranding { guest: Guest, station: StationId, time: Int }
 
@@ -71,8 +71,8 @@ fn Counter.see_move(edit self, time: Int, guest: Guest, place: Place) {
   if @queued_by_guest[guest.id].take() is some(queued) {
     // No gate rule can shorten the time before a lift opens, so that isn't counted.
     began = max(queued.since, @resort.lifts[queued.lift].opens)
-    was_turned_away = place is not :chair(_)
-    wait = Wait { lane: queued.lane, began, seconds: time - began, was_turned_away }
+    boarded_after_closing = time >= @resort.lifts[queued.lift].closes
+    wait = Wait { lane: queued.lane, began, seconds: time - began, boarded_after_closing }
     @tally.lifts[queued.lift].waits.push(wait)
   }
 

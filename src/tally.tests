@@ -1,18 +1,18 @@
 import ./samples { at, random_resort, valley }
 
-test "a wait runs from the opening or from joining, until boarding or being turned away" {
+test "a wait runs from the opening or from joining, until boarding" {
   sample = valley()
-  (front, village) = (samples.lift(sample, "Front"), samples.station(sample, "Village"))
+  front = samples.lift(sample, "Front")
   guest = Guest { id: 1, party: 0, ability: :red, speed: 100 }
   var counter = Counter(sample)
   counter.see(at(8, 30), :moved(guest, :queue(front, :main)))
   counter.see(at(9, 2), :moved(guest, :chair(front)))
   counter.see(at(11, 50), :moved(guest, :queue(front, :singles)))
-  counter.see(at(12, 0), :moved(guest, :station(village)))
-  expect counter.tally.rides_by_guest == [0, 1]
+  counter.see(at(12, 0), :moved(guest, :chair(front)))
+  expect counter.tally.rides_by_guest == [0, 2]
   expect counter.tally.lifts[front].waits == [
-    Wait { lane: :main, began: at(9, 0), seconds: 120, was_turned_away: false },
-    Wait { lane: :singles, began: at(11, 50), seconds: 600, was_turned_away: true },
+    Wait { lane: :main, began: at(9, 0), seconds: 120, boarded_after_closing: false },
+    Wait { lane: :singles, began: at(11, 50), seconds: 600, boarded_after_closing: true },
   ]
 }
 
@@ -28,12 +28,12 @@ test "an empty seat is wasted only if someone was waiting for it" {
     == LiftTally { chairs: 4, riders: 9, empty_seats: 7, wasted_seats: 3 }
 }
 
-test "the guests' rides, the chairs' riders and the waits that ended in a ride agree" (seed: u32) {
+test "the guests' rides, the chairs' riders and the waits agree" (seed: u32) {
   sample = random_resort(seed)
   tally = tally_day(PisteMap(sample), sample.plans[0], seed)
   total = tally.all_lifts(sample)
   expect tally.rides_by_guest.size == sample.arrivals.sum(wave => wave.guests)
   expect total.riders == tally.rides_by_guest.sum()
-  expect total.riders == total.waits.count(wait => not wait.was_turned_away)
+  expect total.riders == total.waits.size
   expect total.waits.all(wait => wait.seconds >= 0)
 }

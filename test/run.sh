@@ -11,9 +11,19 @@ example=$(dirname "$0")/../examples/alp-sura.json
 diff first second
 grep -F 'attendants: Fills chairs. Shortens the queues.' first
 
+# These guests need two lifts to get back from the village, and the signs are too late to warn them.
+sed -e 's/"station": "Dorf"/"station": "Sattel"/' -e 's/"16:15"/"14:00"/' \
+  -e 's/"delay_minutes": 5/"delay_minutes": 600/' "$example" > high.json
+
 # Every guest's day ends exactly once, and the report counts the same stranded guests as the moves.
-"$PROGRAM" moves "$example" > moves.csv
-awk -F, '$5 == "home" || $5 == "stranded" { print $2 }' moves.csv | sort -n > ended
-seq 2500 | diff - ended
+for resort in "$example" high.json; do
+  "$PROGRAM" moves "$resort" > moves.csv
+  awk -F, '$5 == "home" || $5 == "stranded" { print $2 }' moves.csv | sort -n > ended
+  seq 2500 | diff - ended
+done
+
 stranded=$(grep -c ',stranded,' moves.csv)
-"$PROGRAM" day "$example" | grep -Fx "Stranded by closing times: $stranded guests"
+"$PROGRAM" day high.json | grep -Fx "Stranded by closing times: $stranded guests"
+
+# In the example itself, the last queues are carried and everyone gets home.
+"$PROGRAM" day "$example" | grep -Fx 'Nobody was stranded.'
