@@ -1,4 +1,4 @@
-import ./resort { Lift, Resort }
+import ./resort { Lift, Resort, Station }
 import ./samples { at, parsed, short_cut, valley, valley_json }
 
 // A party from the village. `front` and `back` are the minutes that those lifts' signs show.
@@ -78,7 +78,10 @@ test "a party only takes a short cut home with its margin to spare" {
   scene = Scene { station: "Peak", now: at(15, 3), heads_home: at(15, 0) }
   expect choices(Scene { ..scene, now: at(15, 3) - 1 }, short_cut()) == "Gully"
   expect choices(scene, short_cut()) == "Road"
-  expect choices(Scene { ..scene, now: at(15, 0), back: 3 }, short_cut()) == "Road"
+
+  // A wait at the back lift costs none of the margin, but it can make the road quicker.
+  expect choices(Scene { ..scene, now: at(15, 0), back: 4 }, short_cut()) == "Gully"
+  expect choices(Scene { ..scene, now: at(15, 0), back: 6 }, short_cut()) == "Road"
 }
 
 test "if no way home has the whole margin, a party takes the one with the most to spare" {
@@ -90,11 +93,41 @@ test "if no way home has the whole margin, a party takes the one with the most t
 
   scene = Scene { station: "Peak", now: at(15, 46), heads_home: at(15, 0) }
   expect choices(scene, resort) == "Front"
-  expect choices(Scene { ..scene, front: 41 }, resort) == "Front"
-  expect choices(Scene { ..scene, front: 42 }, resort) == "Gully"
+  expect choices(Scene { ..scene, front: 60 }, resort) == "Front"
+
+  // The gully leaves two minutes to spare, and wins a tie since it's quicker.
+  resort.lifts[0].closes = at(15, 48) + 1
+  expect choices(scene, resort) == "Front"
+  resort.lifts[0].closes = at(15, 48)
+  expect choices(scene, resort) == "Gully"
+}
+
+// The only ways home from the peak are by two lifts in turn, or by the gully and the back lift.
+fn two_lifts_home() -> Resort {
+  var resort = short_cut()
+  resort.runs.retain(run => run.name != "Road")
+  resort.stations.push(Station { name: "Ridge", altitude: 2100 })
+  (ridge, front) = (samples.station(resort, "Ridge"), resort.lifts[0])
+  resort.lifts[0] = Lift { ..front, bottom: front.top, top: ridge }
+  resort.lifts.push(Lift { ..front, name: "Link", bottom: ridge, top: front.bottom })
+  resort
+}
+
+test "the posted wait at one lift comes out of the time to spare at the next" {
+  // The link closes at 16:30, and is five minutes away. The gully leaves two minutes to spare.
+  scene = Scene { station: "Peak", now: at(15, 46), heads_home: at(15, 0) }
+  expect choices(Scene { ..scene, front: 36 }, two_lifts_home()) == "Front"
+  expect choices(Scene { ..scene, front: 38 }, two_lifts_home()) == "Gully"
 
   // The signs rule out both. The front one may be wrong, but only a racer could make the back lift.
-  expect choices(Scene { ..scene, now: at(15, 50), front: 45 }, resort) == "Front"
+  expect choices(Scene { ..scene, now: at(15, 50), front: 45 }, two_lifts_home()) == "Front"
+}
+
+test "a party rides for fun after closing, but only if it expects to board before its stay ends" {
+  scene = Scene { station: "Village", now: at(11, 50) - 1, front: 30, heads_home: at(12, 20) }
+  expect choices(scene) == "Front"
+  expect choices(Scene { ..scene, heads_home: at(12, 20) - 1 }) == "leave"
+  expect choices(Scene { ..scene, now: at(11, 50), front: 0 }) == "leave"
 }
 
 test "a party tries its only lift whatever the sign says, and is stranded once it has closed" {

@@ -121,8 +121,7 @@ fn Crossroads.most_to_spare(
     (next, ends) = try @after(move, time, guess)
     later = try @most_to_spare(next, ends, guess, visited + [station])
     :queue(id) = move else return later
-    boards = ends - @resort.lifts[id].ride_seconds
-    min(later, @resort.lifts[id].closes - 1 - boards)
+    min(later, @resort.lifts[id].closes - 1 - time)
   })
 
   spares.max()
@@ -174,8 +173,8 @@ fn Crossroads.after(self, move: Move, time: Int, guess: Guess) -> (StationId, In
     }
     :queue(id) => {
       lift = @resort.lifts[id]
+      if lift.closes - time <= guess.margin { return none }
       boards = max(time, lift.opens) + guess.waits[Int(id)]
-      if boards >= lift.closes - guess.margin { return none }
       (lift.top, boards + lift.ride_seconds)
     }
     :leave | :stranded => none

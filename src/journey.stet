@@ -3,7 +3,8 @@
 import ./piste_map { Step }
 import ./resort { Level, Resort, StationId }
 
-// A run or a ride, and when it begins. A skier may wait for as long as they like before it.
+// A run or a ride, and when it begins. A skier may wait for as long as they like before it. A ride
+// begins when they join the lane, and whoever does that before closing is carried.
 pub spec data Leg { step: Step, begins: Int }
 
 pub spec data Stop { station: StationId, time: Int }
@@ -27,8 +28,8 @@ pub spec fn after_leg(resort: Resort, who: Traveler, from: Stop, leg: Leg) -> St
     }
     :ride(id) => {
       lift = try resort.lifts.get(Int(id))
-      if lift.bottom != from.station or not lift.opens <= leg.begins < lift.closes { return none }
-      Stop { station: lift.top, time: leg.begins + lift.ride_seconds }
+      if lift.bottom != from.station or leg.begins >= lift.closes { return none }
+      Stop { station: lift.top, time: max(leg.begins, lift.opens) + lift.ride_seconds }
     }
   }
 }

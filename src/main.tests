@@ -139,3 +139,8 @@ test "a half-hourly cable car makes one more trip for a guest who came after its
 test "a guest who is carried after closing can still miss the next lift" with scenarios {
   expect_output("moves", "two-lifts.json", "two-lifts.csv")
 }
+
+// The sign shows a wait that runs past closing. The margin is two minutes.
+test "a pair joins three minutes before closing, and the next is too late" with scenarios {
+  expect_output("day", "late-queue.json", "late-queue.txt")
+}

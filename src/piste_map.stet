@@ -35,7 +35,7 @@ spec fn is_listed(resort: Resort, steps: SideTable<StationId, List<Step>>, step:
 pub data Outlook {
   waits: read SideTable<LiftId, Int>,
   speed: Speed = 100,
-  // How long before a lift closes they want to be on it.
+  // How long before a lift closes they want to have joined its queue.
   margin: Int = 0,
 }
 
@@ -94,14 +94,15 @@ pub fn PisteMap.end_of(self, step: Step) -> StationId {
   }
 }
 
-// Returns when a step that's begun now would end, or none if its lift would close first.
+// Returns when a step that's begun now would end, or none if it's too late to join its lift's
+// queue. Whoever joins is carried, so the wait there only makes the step end later.
 pub fn PisteMap.end_time(self, step: Step, now: Int, outlook: Outlook) -> Int? {
   match step {
     :ski(run) => now + descent_seconds(@resort.runs[run], outlook.speed)
     :ride(id) => {
       lift = @resort.lifts[id]
-      boards = @boarding_time(id, now, outlook)
-      if boards + outlook.margin < lift.closes { boards + lift.ride_seconds } else { none }
+      if now + outlook.margin >= lift.closes { return none }
+      @boarding_time(id, now, outlook) + lift.ride_seconds
     }
   }
 }

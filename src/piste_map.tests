@@ -28,8 +28,13 @@ test "a journey counts the opening time, the queue, the ride and the run" {
   expect out_of_the_bowl(at(10, 0), speed: 125) == at(10, 20) + 30
 }
 
-test "a lift is no use unless it can be boarded before it closes" {
+test "a lift is no use unless its queue can be joined before it closes" {
   expect out_of_the_bowl(at(11, 0) - 1) is not none and out_of_the_bowl(at(11, 0)) is none
-  expect out_of_the_bowl(at(10, 50), wait: 600) is none
   expect out_of_the_bowl(at(10, 50), margin: 600) is none
+}
+
+test "the margin runs from joining, and a wait past closing only delays the journey" {
+  expect out_of_the_bowl(at(10, 50) - 1, wait: 1801, margin: 600) == at(11, 44) + 30
+  expect out_of_the_bowl(at(8, 0), margin: at(3, 0) - 1) == at(9, 54) + 30
+  expect out_of_the_bowl(at(8, 0), margin: at(3, 0)) is none
 }
