@@ -75,8 +75,12 @@ pub fn Lanes.load(edit self, number: Size) -> Chair {
   var chair = Chair { seats: @seats, riders: 0, groups: [] }
   if is_singles_turn(@gate, number) { chair.fill_from_singles(edit @singles) }
 
-  // This only splits a party that's larger than the chair.
-  if chair.riders == 0 and @main.size > 0 { chair.seat(@main.take_front(@seats)) }
+  // The first party has an empty chair, or the seats that the singles left if it fits in them. This
+  // only splits a party that's larger than the chair.
+  if @main.size > 0 and (chair.riders == 0 or @main.groups[0].size() <= chair.free_seats()) {
+    chair.seat(@main.take_front(@seats))
+  }
+
   chair.call_forward(edit @main, @gate.look_ahead)
   chair.fill_from_singles(edit @singles)
   chair

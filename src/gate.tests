@@ -66,6 +66,29 @@ test "the singles lane can have its own turn" {
   expect chairs(lanes_with(gate, [4, 4, 3], [5])) == "aaaa dddd bbbb dccc"
 }
 
+const always_singles_first = Gate { singles_lane: true, singles_first_every: 1 }
+
+test "on the singles' turn, the first party takes the seats that are left, and no other does" {
+  expect chairs(lanes_with(always_singles_first, [3, 1], [1])) == "caaa b"
+  expect chairs(lanes_with(always_singles_first, [1, 1], [1])) == "ca b"
+  expect chairs(lanes_with(always_singles_first, [1, 1])) == "a b"
+}
+
+test "a first party that doesn't fit beside the singles stays, and only look_ahead passes it" {
+  expect chairs(lanes_with(always_singles_first, [3, 1], [2])) == "cc aaa b"
+  expect chairs(lanes_with(always_singles_first, [9, 1], [1])) == "c aaaa aaaa a b"
+  expect chairs(lanes_with(Gate { ..always_singles_first, look_ahead: 2 }, [3, 1], [2]))
+    == "ccb aaa"
+}
+
+test "the rest of a large party boards beside the singles if it fits" {
+  (size, expected) = each((7, "baaa"), (8, "b aaaa"))
+  var lanes = lanes_with(always_singles_first, [size])
+  first = letters(lanes.load(0).unload())
+  _ = lanes.join(new_party(1, 1, true), :singles)
+  expect (first, chairs(lanes)) == ("aaaa", expected)
+}
+
 test "a party that's larger than a chair takes as few as it can" {
   expect chairs(lanes_with(Gate { look_ahead: 3 }, [1, 9, 4, 2])) == "add bbbb bbbb b cccc"
 }

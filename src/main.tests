@@ -144,3 +144,11 @@ test "a guest who is carried after closing can still miss the next lift" with sc
 test "a pair joins three minutes before closing, and the next is too late" with scenarios {
   expect_output("day", "late-queue.json", "late-queue.txt")
 }
+
+test "a pair shares a six-seater with the single whose turn it is" with scenarios {
+  expect_output("day", "six-seats.json", "six-seats.txt")
+}
+
+test "a single has a quad alone if only the second party would fit beside them" with scenarios {
+  expect_output("day", "four-seats.json", "four-seats.txt")
+}

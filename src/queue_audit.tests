@@ -74,11 +74,11 @@ fn Queue.load_by_the_rules(edit self, number: Int) -> List<Size> {
   }
 
   var left = List<Size>(), passed_over = 0
-  for party in @main.chunks_by(id => id) {
+  for place, party in @main.chunks_by(id => id) {
     fits = riders.size + party.size <= @lift.seats
     boarders = if riders.is_empty() {
       min(party.size, Int(@lift.seats))
-    } else if fits and passed_over < @gate.look_ahead {
+    } else if fits and (place == 0 or passed_over < @gate.look_ahead) {
       party.size
     } else {
       0
