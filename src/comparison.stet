@@ -3,7 +3,7 @@ import cores
 import ./piste_map { PisteMap }
 import ./resort { LiftId, Plan, Positive, Resort }
 import ./tally { LiftTally, tally_day }
-import ./verdict { Effects, Trend, trend, verdict }
+import ./verdict { Effects, Totals, Trend, trend, verdict }
 import ./wording { labeled, percent, ratio, section }
 
 // What's kept of one day, since a whole Tally for each would be large.
@@ -126,6 +126,10 @@ fn effects(resort: Resort, baseline: Trial, trial: Trial) -> Effects {
     riders: trend_of(baseline, trial, riders_threshold, day => F64(day.riders)),
     wait: trend_of(baseline, trial, wait_threshold, day => day.waiting.mean()),
     stranded: trend_of(baseline, trial, stranded_threshold, day => F64(day.stranded)),
+    stranded_in_all: Totals {
+      plan: trial.days.sum(day => day.stranded),
+      baseline: baseline.days.sum(day => day.stranded),
+    },
     shorter,
     longer,
   }

@@ -72,6 +72,20 @@ test "any steady change in stranded guests counts" {
   expect steady_change(day_with(stranded: 900), day_with(stranded: 899)).stranded == :falls
 }
 
+test "a verdict says which way the stranded totals differ, whenever they do" (
+  first: (u8, u8),
+  second: (u8, u8),
+  others: List<(u8, u8)>,
+) {
+  days = [first, second] + others
+  before = Trial { plan: "before", days: days.map(day => day_with(stranded: day.0)) }
+  after = Trial { plan: "after", days: days.map(day => day_with(stranded: day.1)) }
+  change = days.sum(day => Int(day.1) - day.0)
+  text = verdicts(valley(), [before, after])
+  expect text.count("  More guests ") == if change > 0 { 1 } else { 0 }
+  expect text.count("  Fewer guests ") == if change < 0 { 1 } else { 0 }
+}
+
 test "each day is set beside the baseline's same day" {
   baseline = Trial { plan: "before", days: [1000, 5000, 3000].map(riders => day_with(riders)) }
   paired = Trial { plan: "after", days: [1100, 5100, 3100].map(riders => day_with(riders)) }

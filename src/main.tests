@@ -152,3 +152,7 @@ test "a pair shares a six-seater with the single whose turn it is" with scenario
 test "a single has a quad alone if only the second party would fit beside them" with scenarios {
   expect_output("day", "four-seats.json", "four-seats.txt")
 }
+
+test "compare gives the stranded totals if they differ, though it may be luck" with scenarios {
+  expect_output("compare --days 2 --seed 1", "last-link.json", "last-link.txt")
+}

@@ -7,9 +7,13 @@ pub data Effects {
   riders: Trend,
   wait: Trend,
   stranded: Trend,
+  stranded_in_all: Totals,
   shorter: List<Text>,
   longer: List<Text>,
 }
+
+// A figure's sum over all the days, under the plan and under the baseline.
+pub data Totals { plan: Int, baseline: Int }
 
 // Takes one figure's change on each day. Their mean counts if it's at least `least`, and is more
 // than luck by a paired t-test.
@@ -50,10 +54,18 @@ pub fn verdict(plan: Str, effects: Effects) -> Text {
   match effects.stranded {
     :falls => text.add("  Fewer guests are stranded\n")
     :rises => text.add("  More guests are stranded\n")
-    :unclear => {}
+    :unclear => text.add(stranded_warning(effects.stranded_in_all))
   }
 
   text
+}
+
+// Strandings come in bursts, so even a large change can fail the t-test. It's still worth knowing.
+fn stranded_warning(totals: Totals) -> Text {
+  if totals.plan == totals.baseline { return "" }
+  change = if totals.plan > totals.baseline { "More" } else { "Fewer" }
+  figures = "{totals.plan.with_commas()} against {totals.baseline.with_commas()} in all"
+  "  {change} guests were stranded ({figures}), but that may be luck\n"
 }
 
 table seat_verdict(riders: Trend) -> Str {

@@ -19,11 +19,14 @@ test "luck alone is taken for a change about once in a hundred times" {
   expect 70 <= false_alarms <= 130
 }
 
+const nobody = Totals { plan: 0, baseline: 0 }
+
 test "a verdict says where the queues went" {
   moved = Effects {
     riders: :rises,
     wait: :unclear,
     stranded: :unclear,
+    stranded_in_all: nobody,
     shorter: ["A"],
     longer: ["B", "C"],
   }
@@ -37,7 +40,8 @@ test "a verdict says where the queues went" {
 }
 
 fn headline(riders: Trend, wait: Trend, shorter: List<Text>, longer: List<Text>) -> Text {
-  verdict("p", Effects { riders, wait, stranded: :unclear, shorter, longer }).lines()[0]
+  effects = Effects { riders, wait, stranded: :unclear, stranded_in_all: nobody, shorter, longer }
+  verdict("p", effects).lines()[0]
 }
 
 test "a plan that does harm is said to" {
@@ -49,4 +53,32 @@ test "queues are only said to move if one gets shorter and another longer" {
   expected = "p: Fills chairs. Changes some queues, but not clearly the overall wait."
   expect headline(:rises, :unclear, ["A"], []) == expected
   expect headline(:rises, :unclear, [], ["B"]) == expected
+}
+
+// Returns what follows the line about the waits.
+fn last_words(stranded: Trend, plan: Int, baseline: Int) -> Text {
+  stranded_in_all = Totals { plan, baseline }
+  effects = Effects {
+    riders: :rises,
+    wait: :rises,
+    stranded,
+    stranded_in_all,
+    shorter: [],
+    longer: ["A"],
+  }
+
+  verdict("p", effects).cut_text("Longer waits at A\n").1 else panic("no line about the waits")
+}
+
+test "a change in stranded guests that may be luck is given last, with both totals" {
+  expect last_words(:unclear, 1, 0)
+    == "  More guests were stranded (1 against 0 in all), but that may be luck\n"
+  expect last_words(:unclear, 1000, 1_234_567)
+    == "  Fewer guests were stranded (1,000 against 1,234,567 in all), but that may be luck\n"
+  expect last_words(:unclear, 35, 35) == ""
+}
+
+test "a clear change in stranded guests has its own line alone" {
+  expect last_words(:rises, 47, 35) == "  More guests are stranded\n"
+  expect last_words(:falls, 20, 35) == "  Fewer guests are stranded\n"
 }
