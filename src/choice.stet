@@ -17,7 +17,10 @@ pub data Situation {
 }
 
 pub fn choose(map: PisteMap, here: Situation, edit rng: Rng) -> Choice {
-  claim if result is :go(step) { map.allows(step, here.ability) }
+  claim if result is :go(step) {
+    map.allows(step, here.ability) and is_open(map, step, here.now)
+  }
+
   claim if result is :leave { here.station == here.party.home }
   claim if result is :stranded { here.station != here.party.home }
   claim if result is :stranded {
@@ -34,6 +37,12 @@ pub fn choose(map: PisteMap, here: Situation, edit rng: Rng) -> Choice {
   if step_home(map, here, at_best) is some(step) { :go(step) } else { :stranded }
 }
 
+// A run never closes, and a lift's lanes may be joined until its closing time.
+pub spec fn is_open(map: PisteMap, step: Step, time: Int) -> Bool {
+  :ride(id) = step else return true
+  map.resort.lifts.get(Int(id)) is some(lift) and time < lift.closes
+}
+
 pub spec fn has_no_way_home(map: PisteMap, here: Situation, speed: Int) -> Bool {
   who = Traveler { ability: here.ability, speed }
   is_cut_off(map.resort, who, Stop { station: here.station, time: here.now }, here.party.home)
@@ -41,7 +50,9 @@ pub spec fn has_no_way_home(map: PisteMap, here: Situation, speed: Int) -> Bool 
 
 // Returns a step toward the most appealing lift that the party has time for.
 fn step_to_next_lift(map: PisteMap, here: Situation, edit rng: Rng) -> Step? {
-  claim if result is some(step) { map.allows(step, here.ability) }
+  claim if result is some(step) {
+    map.allows(step, here.ability) and is_open(map, step, here.now)
+  }
 
   careful = Outlook { waits: here.signs, margin: map.resort.guests.margin_minutes * 60 }
   var steps = copy map.steps_from(here.station)
@@ -113,7 +124,10 @@ fn has_time_for(
 // Returns the first step of the quickest way home that keeps as much of the party's margin as any
 // does. A party that has fallen behind its plan thus doesn't give up the rest to be home sooner.
 fn step_home(map: PisteMap, here: Situation, outlook: Outlook) -> Step? {
-  claim if result is some(step) { map.allows(step, here.ability) }
+  claim if result is some(step) {
+    map.allows(step, here.ability) and is_open(map, step, here.now)
+  }
+
   claim if result is none and outlook.has_no_queues() and here.station != here.party.home {
     has_no_way_home(map, here, outlook.speed)
   }
@@ -130,7 +144,10 @@ fn step_home(map: PisteMap, here: Situation, outlook: Outlook) -> Step? {
 }
 
 fn quickest_step_home(map: PisteMap, here: Situation, outlook: Outlook) -> Step? {
-  claim if result is some(step) { map.allows(step, here.ability) }
+  claim if result is some(step) {
+    map.allows(step, here.ability) and is_open(map, step, here.now)
+  }
+
   claim if result is none and outlook.has_no_queues() and here.station != here.party.home {
     has_no_way_home(map, here, outlook.speed)
   }

@@ -102,6 +102,10 @@ fn Day.perform(edit self, take task: Task) {
   claim never uses Skier.new
   claim never uses Skier.finish except [Day.end_day]
 
+  // Nobody gets into a lane but by join_queue, or out of one but by load_chair.
+  claim never uses Lanes.join except [Day.join_queue]
+  claim never uses Lanes.load except [Day.load_chair]
+
   match take task {
     :reach(skier, station) => @reach(skier, station)
     :load_chair(lift, number) => @load_chair(lift, number)
@@ -140,7 +144,11 @@ fn Day.move_on(edit self, take group: Group, station: StationId) {
   }
 }
 
+// This is the only way into a lane.
 fn Day.join_queue(edit self, take group: Group, lift: LiftId) {
+  // Nobody joins a lane at or after its closing time.
+  proved require if @map.resort.lifts.get(Int(lift)) is some(its) { @agenda.now < its.closes }
+
   guests = group.guests()
 
   // At the lift they can see both lanes for themselves, so this isn't delayed as the signs are.
@@ -191,6 +199,14 @@ fn Day.end_day(edit self, take group: Group, at: StationId, place: Place) {
 }
 
 fn Day.load_chair(edit self, id: LiftId, number: Size) {
+  // The lift runs on while anyone waits, and sends no chair after closing if nobody does.
+  claim if (old @lanes)[Int(id)].waiting() > 0
+      or old @agenda.now < (old @map).resort.lifts[id].closes {
+    Day.send_up.calls.size == 1
+  } else {
+    Day.send_up never called
+  }
+
   lift = @map.resort.lifts[id]
   edit lanes = @lanes[Int(id)]
 

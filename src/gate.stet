@@ -72,6 +72,12 @@ pub fn Lanes.load(edit self, number: Size) -> Chair {
   claim if old @waiting() > 0 { result.riders > 0 }
   claim if @singles.size > 0 { result.riders == @seats }
 
+  // On the singles' turn, the main lane boards at least its first party's size, if that fits.
+  claim if is_singles_turn(@gate, number) and (old @main).size > 0 {
+    first = (old @main).groups[0].size()
+    if old @singles.size + first <= @seats { @main.size <= old @main.size - first }
+  }
+
   var chair = Chair { seats: @seats, riders: 0, groups: [] }
   if is_singles_turn(@gate, number) { chair.fill_from_singles(edit @singles) }
 

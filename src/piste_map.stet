@@ -36,7 +36,7 @@ pub data Outlook {
   waits: read SideTable<LiftId, Int>,
   speed: Speed = 100,
   // How long before a lift closes they want to have joined its queue.
-  margin: Int = 0,
+  margin: Size = 0,
 }
 
 pub spec fn Outlook.has_no_queues(self) -> Bool {

@@ -44,6 +44,12 @@ table critical_t(days: Int) -> F64 {
 }
 
 pub fn verdict(plan: Str, effects: Effects) -> Text {
+  // A verdict never keeps quiet about a difference in stranded guests.
+  claim if effects.stranded_in_all.plan != effects.stranded_in_all.baseline {
+    result.ends_with(" guests are stranded\n")
+      or result.ends_with(" in all), but that may be luck\n")
+  }
+
   queues =
     queue_verdict(effects.wait, not effects.shorter.is_empty(), not effects.longer.is_empty())
   var text = "{plan}: {seat_verdict(effects.riders)} {queues}\n"
