@@ -11,7 +11,7 @@ Build it with `stet release -o out/chairlifts`. Then:
     out/chairlifts check examples/alp-sura.json
 
 - `compare` tries every gate plan in the file on the same guests, and judges each against the first.
-- `day` reports on one day: empty seats, waits by lift, lane and hour, rides per guest, and who was stranded where.
+- `day` reports on one day: empty seats, waits by lift, lane and hour, who boarded after closing, rides per guest, and who was stranded where.
 - `moves` lists every move of every guest in that day, as CSV.
 - `check` only looks for mistakes in the file. A bad file or option makes any command exit with 2.
 
@@ -21,17 +21,17 @@ The first of those prints:
 
     An average day (a wasted seat left empty while someone was waiting)
     Plan               Filled  Empty seats  Wasted seats  Wait  Rides per guest  Stranded
-    today                 48%       26,105        23,236  14.6              9.8      64.2
-    singles-at-sattel     57%       21,838        17,256  10.4             11.5      46.8
-    singles               71%       14,850         8,572   4.7             14.3       0.0
-    attendants            79%       10,389         1,145   2.2             16.1       0.0
+    today                 49%       26,139        24,184  14.9             10.1       0.0
+    singles-at-sattel     58%       21,168        17,530  10.4             11.8       0.0
+    singles               72%       14,321         8,710   4.8             14.6       0.0
+    attendants            80%        9,971         1,150   2.3             16.2       0.0
 
     Mean wait, in minutes
     Lift            today  singles-at-sattel  singles  attendants
-    Dorfbahn         15.5               12.8      2.9         1.6
-    Sattel-Express   14.7                5.3      3.4         2.1
-    Hornlift         10.2                8.4      3.1         1.3
-    Seelift          16.4               23.0     16.2         7.0
+    Dorfbahn         15.3               12.7      2.9         1.6
+    Sattel-Express   15.7                5.6      3.8         2.4
+    Hornlift         10.1                8.5      3.1         1.3
+    Seelift          16.5               23.0     16.2         7.0
 
     Compared with "today"
     singles-at-sattel: Fills chairs. Shortens the queues overall, but moves some of them.
@@ -42,6 +42,8 @@ The first of those prints:
     attendants: Fills chairs. Shortens the queues.
       Shorter waits at Dorfbahn, Sattel-Express, Hornlift, Seelift
 
+If a plan strands a different total of guests than the first, its verdict says so, even when the change may be luck.
+
 A day with 60 lifts and 50,000 guests takes about two seconds.
 
 ## The resort file
@@ -51,7 +53,7 @@ It's JSON, so start from a copy of [examples/alp-sura.json](examples/alp-sura.js
 |-|-|
 | `name` | The resort's name. |
 | `stations` | The places where lifts and runs meet: `name`, `altitude`. |
-| `lifts` | `name`, `from`, `to`, `seats`, `chairs_per_hour`, `minutes`, `opens`, `closes`. |
+| `lifts` | `name`, `from`, `to`, `seats`, `chairs_per_hour`, `minutes`, `opens`, `closes`. The lanes shut at `closes`, and whoever is in them is still carried. |
 | `runs` | `name`, `from`, `to`, `level` (`blue`, `red` or `black`), and `minutes` for an average skier. A run has to go downhill. |
 | `arrivals` | Waves of `guests` who reach a `station` at random times between `from` and `until`. Overlap them to make a peak. |
 | `guests` | What the guests are like, as below. |
@@ -67,13 +69,13 @@ It's JSON, so start from a copy of [examples/alp-sura.json](examples/alp-sura.js
 | `stay_minutes` | 240 to 480 | The `shortest` and `longest` time before a party heads home. |
 | `speed_spread_percent` | 30 | How far a skier's speed can be from the average. |
 | `whim_minutes` | 6 | The most extra waiting that a party will accept for a lift that it fancies. At 0, everyone follows the signs. |
-| `margin_minutes` | 10 | How long before a lift closes a party wants to be on it, on the way home too. |
+| `margin_minutes` | 10 | How long before a lift closes a party wants to have joined its lane, on the way home too. |
 
 | In a gate | Default | Meaning |
 |-|-|-|
-| `look_ahead` | 0 | At 0, each party in the main lane has its own chair. At 1, the parties behind join it until one doesn't fit. At 4, an attendant calls forward those that fit, until four have been passed over. |
+| `look_ahead` | 0 | At 0, parties in the main lane don't share a chair with each other. At 1, the parties behind join it until one doesn't fit. At 4, an attendant calls forward those that fit, until four have been passed over. |
 | `singles_lane` | false | A second lane fills the seats that are left. |
-| `singles_first_every` | never | The singles lane loads first on one chair in this many. |
+| `singles_first_every` | never | The singles lane loads first on one chair in this many. The main lane's first party takes the seats that are left, if it fits. |
 
 [NOTES.md](NOTES.md) has the finer rules, such as what happens at closing time.
 
@@ -81,22 +83,27 @@ It's JSON, so start from a copy of [examples/alp-sura.json](examples/alp-sura.js
 **Proved:**
 - No chair is sent up with more skiers than its own lift has seats.
 - A party that fits on one of that lift's chairs is split only if it agreed to use the singles lane.
-- Loading a chair or closing a lift loses nobody from the count. No chair is loaded empty while anyone waits, or with a free seat while the singles lane waits.
+- Loading a chair loses nobody from the count. No chair is loaded empty while anyone waits, or with a free seat while the singles lane waits.
+- Nobody joins a lane at or after its closing time.
+- When a chair is due, it's sent up if anyone is waiting, even after closing. From closing time on, it isn't sent if nobody is. That the next one then falls due is only tested.
+- On the singles lane's turn, if the main lane's first party fits in the seats that are left, at least that many skiers board from the main lane. Which ones is only tested.
 - Nobody is sent down a run above their ability.
 - A party whose day ends away from home is counted as stranded, and never as home.
-- A party is only stranded if one of its skiers has no way home: no chain of open lifts and of runs within their ability, even at top speed and with no queues. [src/journey.stet](src/journey.stet) defines that.
+- A party is only stranded if one of its skiers has no way home: no chain of lifts that they could join before closing and of runs within their ability, even at top speed and with no queues. [src/journey.stet](src/journey.stet) defines that.
 - The guests who are drawn for a day depend on the file and the seed, and not on the plan.
+- A verdict that's given two different stranded totals ends with a line about stranded guests. Adding up the totals, and the line's direction and figures, are only tested.
 
-**Where the proofs stop:** they cover the steps that load a chair, send a party down a run and end its day. They take the party, its home and its station as they're handed to those steps, and say nothing about the events that are then recorded, or the reports that are made from those. Nor do they show that a run or a lift starts where the party is, that a party picks a safe way home while it still has one, or that `compare` gives each plan the same seeds. All of that is tested.
+**Where the proofs stop:** they cover the steps that put a party in a lane, load a chair, send a party down a run and end its day. They take the party, its home and its station as they're handed to those steps, and say nothing about the events that are then recorded, or the reports that are made from those. Nor do they show that a run or a lift starts where the party is, that a party picks a safe way home while it still has one, or that `compare` gives each plan the same seeds. All of that is tested.
 
 **Enforced by the compiler:**
 - A skier can't be copied or dropped, and none is made once the day has begun. So each is held by exactly one queue, chair, run or station until their day ends.
 - The simulation and the reports can't read the clock or draw a random number that doesn't come from a seed.
 
-**Checked on every run:** that no skier is left over at the end of the day.
+**Checked on every run:** that no skier is left over at the end of the day, in a lane or anywhere else.
 
 **Only tested,** by independent audits that follow every event at 400 generated resorts:
 - Each guest becomes just one skier, a party moves on together, and every move starts where the last one ended and takes the right time. The recorded events keep the rules about seats, parties, ability and stranding too.
+- Everyone who joins a lane rides that lift, and its chairs keep to the timetable after closing.
 - Each chair takes just the parties that the plan's gate rules call for.
 - The signs are measured and posted on time, and show the main lane's wait.
 - Each choice of lane, lift, run or way home is one that the rules in NOTES.md allow.
