@@ -73,7 +73,7 @@ It's JSON, so start from a copy of [examples/alp-sura.json](examples/alp-sura.js
 
 | In a gate | Default | Meaning |
 |-|-|-|
-| `look_ahead` | 0 | At 0, parties in the main lane don't share a chair with each other. At 1, the parties behind join it until one doesn't fit. At 4, an attendant calls forward those that fit, until four have been passed over. |
+| `look_ahead` | 0 | At 0, parties in the main lane don't share a chair with each other. At 1, the parties behind join the first until one doesn't fit. At 4, an attendant calls forward those that fit, until four have been passed over. |
 | `singles_lane` | false | A second lane fills the seats that are left. |
 | `singles_first_every` | never | The singles lane loads first on one chair in this many. The main lane's first party takes the seats that are left, if it fits. |
 
@@ -86,7 +86,7 @@ It's JSON, so start from a copy of [examples/alp-sura.json](examples/alp-sura.js
 - Loading a chair loses nobody from the count. No chair is loaded empty while anyone waits, or with a free seat while the singles lane waits.
 - Nobody joins a lane at or after its closing time.
 - When a chair is due, it's sent up if anyone is waiting, even after closing. From closing time on, it isn't sent if nobody is. That the next one then falls due is only tested.
-- On the singles lane's turn, if the main lane's first party fits in the seats that are left, at least that many skiers board from the main lane. Which ones is only tested.
+- On the singles lane's turn, if the main lane's first party fits in the seats that are left, at least that many skiers board from the main lane. Which chairs are its turn, and which skiers board, are only tested.
 - Nobody is sent down a run above their ability.
 - A party whose day ends away from home is counted as stranded, and never as home.
 - A party is only stranded if one of its skiers has no way home: no chain of lifts that they could join before closing and of runs within their ability, even at top speed and with no queues. [src/journey.stet](src/journey.stet) defines that.
