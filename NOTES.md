@@ -12,6 +12,9 @@ None.
 6. Gate plans are compared on the same guests, and the same file and seed always give the same report.
 7. Everyone who joins a lane rides that lift, and nobody joins at or after its closing time.
 8. Whenever two plans strand different totals, a verdict that compares them says so.
+9. An attendant is never at two lifts at once, and a lift never has two attendants.
+10. A shift's gate is in force for exactly the time reported for it, and nobody joins a singles lane that's shut.
+11. Shifts have no effect on a plan that has none: each lift keeps its usual gate all day.
 
 ## Other rules
 **Guests**
@@ -30,13 +33,22 @@ None.
 - A party heads home by the way that the signs make quickest, among those with its margin to spare at each lift. If there's none, it takes the one with the most to spare.
 - If the signs rule out every way home, a party chooses again as the fastest skier would, meeting no queues. It's stranded once even that skier couldn't get there on runs within the party's ability.
 - Signs show the main lane's wait, estimated from its length and the last 30 chairs. They show no wait until the first reading, which is taken at midnight.
-- A party that agreed takes the singles lane only if that looks quicker for all of it, judging by both lanes as they are. Nobody changes lanes or gives up on a queue.
+- A party that agreed takes the singles lane only if it's open and looks quicker for all of it, judging by both lanes as they are. Nobody changes lanes or gives up on a queue.
 
 **Lifts**
 - Guests may queue before a lift opens. Its first chair leaves as it opens.
-- At `closes`, a lift's lanes shut. It runs on, to the same timetable and gate rules, until both are empty, however long that takes. From closing time on, a chair leaves only if someone is waiting.
+- At `closes`, a lift's lanes shut. It runs on, to the same timetable and by the gate in force, until both are empty, however long that takes. From closing time on, a chair leaves only if someone is waiting.
 - A party that's larger than a chair takes whole chairs at the front of the main lane, and the rest of it rides together on one more. That needs no agreement.
 - With `singles_first_every` at 10, the singles lane loads first on the 10th chair, the 20th and so on. If anyone boards from it, the main lane's first party takes the seats that are left, if all of it that's still waiting fits. The parties behind only board by `look_ahead`, so at 0 none does.
+
+**Shifts**
+- While a shift is on, its gate replaces the whole of the lift's usual gate. `singles_first_every` still counts from the day's first chair.
+- Shifts go by the clock, whether or not the lift is open. They start and end before anything else in that second.
+- The singles lane is shut while the gate in force has none, and during overtime. Those already in it stay, and still fill the seats that are left.
+- A shift ends at `until`, unless someone is in the singles lane and the usual gate has none. Then it runs into overtime, and its gate loads on until one second after the last of them boards. That goes for singles left by an earlier shift too, even if this one's gate has no singles lane.
+- A shift starts at `from`, or as soon after as its attendant isn't working at another lift. Moving takes no time. If it can't start before its `until`, it's missed.
+- Starting a shift ends any overtime at that lift, and frees that attendant in the same second. Two attendants on overtime who are due to swap lifts both stay until one of them is free, and so does a ring of three or more.
+- Guests don't know the roster.
 
 **Reports**
 - Waits are counted for each skier, from joining the queue or from the opening if that's later, until boarding.
@@ -47,7 +59,11 @@ None.
 - A verdict names a change that passes a paired t-test over the days, at 99%. A wait also has to change by 10% and 15 seconds, and "fills chairs" takes 2% more riders.
 - The only other change that it names is in stranded guests. If the totals over all the days differ but fail the test, it ends with both, this plan's first, and says that it may be luck.
 - One day gives no verdict, so there only the "Stranded" column shows a difference.
+- A shift is late from `from` until it starts, and its overtime runs from `until` until it ends. A missed one is late by its whole length. Its riders are those who boarded from either lane while it was on.
+- In `compare`, "Hours", "Late" and "Overtime" are a day's totals over all of a plan's shifts, averaged over the days. Hours are those really worked, overtime included.
+- "Extra rides per hour" is the plan's rides less the first plan's, divided by its hours less the first plan's, from unrounded totals over all the days. It's `-` unless the plan worked longer than the first. Hours play no part in a verdict.
 
 **The file**
 - An unknown key is refused.
+- A shift needs all five keys, a known lift and an `until` that's after its `from`. Two shifts of one plan may touch, but not overlap for one lift or one attendant. Attendants are told apart by the exact spelling of their names.
 - The clock ticks in seconds, so a lift has at most 3,600 chairs an hour. A ride or a run takes from 0.1 minutes to a day, and a count is at most 4,000,000,000.
