@@ -156,3 +156,12 @@ test "a single has a quad alone if only the second party would fit beside them" 
 test "compare gives the stranded totals if they differ, though it may be luck" with scenarios {
   expect_output("compare --days 2 --seed 1", "last-link.json", "last-link.txt")
 }
+
+test "check refuses a plan that has an attendant at two lifts at once" with scenarios {
+  with_tool(() => {
+    write_file("clash.json", data_file("shift-clash.json"))
+    expect run_command("check clash.json") == refusal(
+      `clash.json: plan "staffed" has two shifts for "Alpha" that overlap, at "East" and "West"`
+    )
+  })
+}

@@ -82,8 +82,12 @@ pub type SpeedSpread = Int where 0 <= it <= 99  // At 100, a skier could stand s
 pub data SignTiming is Json { refresh_minutes: RefreshMinutes = 1, delay_minutes: Minutes = 5 }
 pub type RefreshMinutes = Int where 1 <= it <= 24 * 60
 
-// A set of gate rules to try, with one Gate for each of the resort's lifts.
-pub data Plan { name: Text, gates: SideTable<LiftId, Gate> }
+// A set of gate rules to try: the usual Gate for each of the resort's lifts, and the shifts that
+// replace it for a while. No two shifts overlap for one lift or one attendant.
+pub data Plan { name: Text, gates: SideTable<LiftId, Gate>, shifts: List<Shift> = [] }
+
+// A shift as it's planned. Its id is its position in the plan's list.
+pub data Shift { id: Size, attendant: Text, lift: LiftId, from: Int, until: Int, gate: Gate }
 
 pub data Gate is Json {
   // How far down the main lane the attendant looks for parties that fit in the seats that are left.

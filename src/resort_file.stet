@@ -2,7 +2,7 @@
 import json { Json }
 import time { TimeOfDay }
 import ./resort { ChairsPerHour, Count, Gate, Habits, Level, Lift, LiftId, Plan, Positive, Resort }
-import ./resort { Run, SignTiming, Station, StationId, Wave }
+import ./resort { Run, Shift, SignTiming, Station, StationId, Wave }
 
 pub data Invalid { message: Text }
 
@@ -39,7 +39,15 @@ data LiftEntry {
 
 data RunEntry { name: Name, from: Name, to: Name, level: Level, minutes: TravelMinutes }
 data WaveEntry { station: Name, from: TimeOfDay, until: TimeOfDay, guests: Count }
-data PlanEntry { name: Name, gate: Gate = Gate {}, lifts: Map<Text, Gate> = Map() }
+
+data PlanEntry {
+  name: Name,
+  gate: Gate = Gate {},
+  lifts: Map<Text, Gate> = Map(),
+  shifts: List<ShiftEntry> = [],
+}
+
+data ShiftEntry { attendant: Name, lift: Name, from: TimeOfDay, until: TimeOfDay, gate: Gate }
 
 pub fn parse(text: Str) -> Resort {
   file = json.decode_strict<ResortEntry>(text) catch e {
@@ -121,14 +129,54 @@ fn to_wave(entry: WaveEntry, resort: Resort) -> Wave {
 }
 
 fn to_plan(entry: PlanEntry, resort: Resort) -> Plan {
+  owner = "plan \"{entry.name}\""
   var gates = SideTable<LiftId, Gate>.filled(resort.lifts, entry.gate)
-  for name, gate in entry.lifts {
-    at = resort.lifts.find_where(lift => lift.name == name)
-      else fail Invalid { message: "plan \"{entry.name}\" names an unknown lift, \"{name}\"" }
-    gates[LiftId.at(resort.lifts, at)] = gate
+  for name, gate in entry.lifts { gates[find_lift(resort, name, owner)] = gate }
+
+  var shifts = List<Shift>()
+  for id, shift in entry.shifts { shifts.push(to_shift(shift, id, resort, owner)) }
+  check_overlaps(shifts, resort, owner)
+  Plan { name: entry.name, gates, shifts }
+}
+
+fn to_shift(entry: ShiftEntry, id: Size, resort: Resort, owner: Str) -> Shift {
+  lift = find_lift(resort, entry.lift, owner)
+  from = second_of_day(entry.from)
+  until = second_of_day(entry.until)
+  if until <= from {
+    shift = "a shift for \"{entry.attendant}\" at \"{entry.lift}\""
+    fail Invalid { message: "{owner} has {shift} that doesn't end after it starts" }
   }
 
-  Plan { name: entry.name, gates }
+  Shift { id, attendant: entry.attendant, lift, from, until, gate: entry.gate }
+}
+
+// In order of starting, a shift need only be set beside the last for its lift and its attendant.
+fn check_overlaps(shifts: [Shift], resort: Resort, owner: Str) {
+  var last_by_lift = Map<LiftId, Shift>(), last_by_attendant = Map<Text, Shift>()
+  for shift in shifts.sorted_by(each => each.from) {
+    lift = resort.lifts[shift.lift].name
+    if last_by_lift.get(shift.lift) is some(last) and shift.from < last.until {
+      both = "\"{last.attendant}\" and \"{shift.attendant}\""
+      fail Invalid { message: "{owner} has two shifts at \"{lift}\" that overlap, for {both}" }
+    }
+
+    if last_by_attendant.get(shift.attendant) is some(last) and shift.from < last.until {
+      both = "\"{resort.lifts[last.lift].name}\" and \"{lift}\""
+      fail Invalid {
+        message: "{owner} has two shifts for \"{shift.attendant}\" that overlap, at {both}",
+      }
+    }
+
+    last_by_lift[shift.lift] = shift
+    last_by_attendant[shift.attendant] = shift
+  }
+}
+
+fn find_lift(resort: Resort, name: Str, owner: Str) -> LiftId {
+  at = resort.lifts.find_where(lift => lift.name == name)
+    else fail Invalid { message: "{owner} names an unknown lift, \"{name}\"" }
+  LiftId.at(resort.lifts, at)
 }
 
 fn find_station(resort: Resort, name: Str, owner: Str) -> StationId {

@@ -1,3 +1,4 @@
+import random
 import ./resort { Stay }
 import ./samples { at, parsed, valley, valley_json }
 
@@ -73,6 +74,97 @@ test "a bad value is refused with its place in the file" {
   expect complaint(`"blue": 1, "red": 1, "black": 2`, "")
     == "guests.abilities: needs a level whose share is above 0"
   expect complaint(`"Valley"`, `"\u001b[2J"`) == "name: can't hold a control character"
+}
+
+fn shift_json(attendant: Str, lift: Str, from: Str, until: Str) -> Text {
+  "\{\"attendant\": \"{attendant}\", \"lift\": \"{lift}\", \"from\": \"{from}\", "
+    + "\"until\": \"{until}\", \"gate\": \{\"look_ahead\": 1}}"
+}
+
+// The name of the sample's second plan, followed by these shifts.
+fn staffed(shifts: [Text]) -> Text { "\"fill\", \"shifts\": [{shifts.join(", ")}]" }
+
+fn shift_complaint(shifts: [Text]) -> Text { complaint(`"fill"`, staffed(shifts)) }
+
+test "a plan's shifts are kept in the file's order" {
+  late = shift_json("Alpha", "Back", "10:00", "10:30:05")
+  early = shift_json("Bravo", "Front", "08:00", "11:00")
+  sample = parsed(valley_json.replace(`"fill"`, staffed([late, early])))
+  (front, back) = (samples.lift(sample, "Front"), samples.lift(sample, "Back"))
+  gate = Gate { look_ahead: 1 }
+  expect sample.plans[0].shifts.is_empty()
+  expect sample.plans[1].shifts == [
+    Shift { id: 0, attendant: "Alpha", lift: back, from: at(10, 0), until: at(10, 30) + 5, gate },
+    Shift { id: 1, attendant: "Bravo", lift: front, from: at(8, 0), until: at(11, 0), gate },
+  ]
+}
+
+test "a shift needs all five keys" {
+  key = each("attendant", "lift", "from", "until", "gate")
+  fields = [
+    `"attendant": "A"`,
+    `"lift": "Back"`,
+    `"from": "10:00"`,
+    `"until": "11:00"`,
+    `"gate": {}`,
+  ]
+  others = fields.filter(field => not field.contains(key)).join(", ")
+  expect shift_complaint(["\{{others}}"]) == "plans[1].shifts[0].{key}: is needed"
+}
+
+test "a shift needs an attendant, a known lift and some length" {
+  expect shift_complaint([shift_json(" ", "Back", "10:00", "11:00")])
+    == "plans[1].shifts[0].attendant: can't be blank"
+  expect shift_complaint([shift_json("Alpha", "Bak", "10:00", "11:00")])
+    == `plan "fill" names an unknown lift, "Bak"`
+  expect shift_complaint([shift_json("Alpha", "Back", "10:00", each("09:59", "10:00"))])
+    == `plan "fill" has a shift for "Alpha" at "Back" that doesn't end after it starts`
+}
+
+test "an overlap is refused with its plan, and its lift or attendant" {
+  first = shift_json("Alpha", "Back", "10:00", "11:00")
+  expect shift_complaint([first, shift_json("Bravo", "Back", "10:59:59", "12:00")])
+    == `plan "fill" has two shifts at "Back" that overlap, for "Alpha" and "Bravo"`
+  expect shift_complaint([first, shift_json("Alpha", "Front", "09:00", "12:00")])
+    == `plan "fill" has two shifts for "Alpha" that overlap, at "Front" and "Back"`
+}
+
+test "different plans may have the same shift" {
+  plan = staffed([shift_json("Alpha", "Back", "10:00", "11:00")])
+  text = valley_json.replace(`"fill"`, plan).replace(`"today"`, plan.replace("fill", "today"))
+  expect parsed(text).plans.all(each => each.shifts.size == 1)
+}
+
+data Draft { attendant: Str, lift: Str, from: Int, until: Int }
+
+test "shifts are refused just if two share a second, and a lift or an attendant" {
+  var rng = random.new(1), accepted = 0
+  for _ in 0..500 {
+    drafts = List.filled_by(rng.between(2, 4), _ => {
+      (attendant, lift) = (["A", "B", "C"][rng.below(3)], ["Front", "Back"][rng.below(2)])
+      from = rng.between(10, 18)
+      Draft { attendant, lift, from, until: from + rng.between(1, 4) }
+    })
+
+    var has_clash = false
+    for second in 10..22 {
+      on = drafts.filter(draft => draft.from <= second < draft.until)
+      for draft in on {
+        if on.count(other => other.lift == draft.lift or other.attendant == draft.attendant) > 1 {
+          has_clash = true
+        }
+      }
+    }
+
+    answer = shift_complaint(drafts.map(draft => {
+      shift_json(draft.attendant, draft.lift, "10:00:{draft.from}", "10:00:{draft.until}")
+    }))
+
+    expect if has_clash { answer.contains("that overlap") } else { answer == "accepted" }
+    if not has_clash { accepted += 1 }
+  }
+
+  expect 100 < accepted < 400
 }
 
 test "a damaged file is read or refused, and never crashes" (position: u16, new_byte: u8?) {
