@@ -14,6 +14,7 @@ import ./skier { Group, Skier }
 // Every Skier is in `agenda`, `lanes` or `gathering`.
 type Day {
   map: read PisteMap,
+  plan: read Plan,
   agenda: Agenda<Task>,
   lanes: List<Lanes>,
   // For each party, those who are at a station, waiting for their friends.
@@ -64,7 +65,7 @@ fn Day.new(map: PisteMap, plan: Plan, drawn: Crowd, seed: i128) -> Day {
   resort = map.resort
   var agenda = Agenda.new<Task>(), lanes = List<Lanes>(), gathering = List<List<Skier>>()
   for id: LiftId, lift in resort.lifts {
-    lanes.push(Lanes(lift.seats, plan.gates[id]))
+    lanes.push(Lanes(lift.seats))
     agenda.add(lift.opens, :load_chair(id, 0))
     agenda.add(0, :measure_queue(id))
   }
@@ -77,6 +78,7 @@ fn Day.new(map: PisteMap, plan: Plan, drawn: Crowd, seed: i128) -> Day {
 
   Day {
     map,
+    plan,
     agenda,
     lanes,
     gathering,
@@ -155,7 +157,7 @@ fn Day.join_queue(edit self, take group: Group, lift: LiftId) {
   edit lanes = @lanes[Int(lift)]
   quicker =
     @forecasts[Int(lift)].quicker_lane(lanes.size_of(:main), lanes.size_of(:singles), group.size())
-  lane = lanes.join(group, quicker)
+  lane = lanes.join(group, quicker, @plan.gates[lift].singles_lane)
   for guest in guests { @events.push(:moved(guest, :queue(lift, lane))) }
 }
 
@@ -214,7 +216,7 @@ fn Day.load_chair(edit self, id: LiftId, number: Size) {
   if @agenda.now >= lift.closes and lanes.waiting() == 0 { return }
 
   main_before = lanes.size_of(:main)
-  chair = lanes.load(number)
+  chair = lanes.load(@plan.gates[id], number)
   @forecasts[Int(id)].record(main_before, lanes.size_of(:main))
   @send_up(chair, id)
   @agenda.add(lift.chair_time(number + 1), :load_chair(id, number + 1))

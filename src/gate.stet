@@ -4,7 +4,7 @@ import ./skier { Group }
 
 pub type Lane = main | singles
 
-pub type Lanes { pub readonly seats: Positive, pub readonly gate: Gate, main: Line, singles: Line }
+pub type Lanes { pub readonly seats: Positive, main: Line, singles: Line }
   claim @main.keeps_parties_whole(@seats)
   claim @singles.has_all_agreed()
 
@@ -35,9 +35,7 @@ spec fn Line.has_all_agreed(self) -> Bool {
   every group in @groups.items() { group.party.agrees_to_singles }
 }
 
-pub fn Lanes.new(seats: Positive, gate: Gate) -> Lanes {
-  Lanes { seats, gate, main: Line(), singles: Line() }
-}
+pub fn Lanes.new(seats: Positive) -> Lanes { Lanes { seats, main: Line(), singles: Line() } }
 
 pub fn Lanes.size_of(self, lane: Lane) -> Size {
   match lane {
@@ -48,13 +46,13 @@ pub fn Lanes.size_of(self, lane: Lane) -> Size {
 
 pub fn Lanes.waiting(self) -> Int { @main.size + @singles.size }
 
-// Puts a party at the back of a lane, and returns which. It only gets the singles lane if there is
-// one and it agreed to that.
-pub fn Lanes.join(edit self, take group: Group, preferred: Lane) -> Lane {
+// Puts a party at the back of a lane, and returns which. It only gets the singles lane if that's
+// open and the party agreed to use it.
+pub fn Lanes.join(edit self, take group: Group, preferred: Lane, singles_open: Bool) -> Lane {
   require group.is_whole_party()
   claim @waiting() == old @waiting() + old group.size()
 
-  if preferred == :singles and @gate.singles_lane and group.party.agrees_to_singles {
+  if preferred == :singles and singles_open and group.party.agrees_to_singles {
     @singles.add(group)
     :singles
   } else {
@@ -63,8 +61,8 @@ pub fn Lanes.join(edit self, take group: Group, preferred: Lane) -> Lane {
   }
 }
 
-// Loads the lift's chair with this number. The day's first is 0.
-pub fn Lanes.load(edit self, number: Size) -> Chair {
+// Loads the lift's chair with this number, by the gate that's in force. The day's first is 0.
+pub fn Lanes.load(edit self, gate: Gate, number: Size) -> Chair {
   claim result.seats == @seats and @seats == old @seats
   claim result.riders + @waiting() == old @waiting()
 
@@ -73,13 +71,13 @@ pub fn Lanes.load(edit self, number: Size) -> Chair {
   claim if @singles.size > 0 { result.riders == @seats }
 
   // On the singles' turn, the main lane boards at least its first party's size, if that fits.
-  claim if is_singles_turn(@gate, number) and (old @main).size > 0 {
+  claim if is_singles_turn(gate, number) and (old @main).size > 0 {
     first = (old @main).groups[0].size()
     if old @singles.size + first <= @seats { @main.size <= old @main.size - first }
   }
 
   var chair = Chair { seats: @seats, riders: 0, groups: [] }
-  if is_singles_turn(@gate, number) { chair.fill_from_singles(edit @singles) }
+  if is_singles_turn(gate, number) { chair.fill_from_singles(edit @singles) }
 
   // The first party has an empty chair, or the seats that the singles left if it fits in them. This
   // only splits a party that's larger than the chair.
@@ -87,7 +85,7 @@ pub fn Lanes.load(edit self, number: Size) -> Chair {
     chair.seat(@main.take_front(@seats))
   }
 
-  chair.call_forward(edit @main, @gate.look_ahead)
+  chair.call_forward(edit @main, gate.look_ahead)
   chair.fill_from_singles(edit @singles)
   chair
 }

@@ -25,79 +25,89 @@ fn letters(take groups: List<Group>) -> Text {
   text
 }
 
-fn lanes_with(gate: Gate, main: [Positive], singles: [Positive] = []) -> Lanes {
-  var lanes = Lanes(4, gate)
-  for id, size in main { _ = lanes.join(new_party(id, size, false), :main) }
-  for at, size in singles {
-    _ = lanes.join(new_party(main.size + at, size, true), :singles)
+// Takes the sizes of the parties in each lane, and returns who rode on each chair.
+fn chairs(gate: Gate, main: [Positive], singles: [Positive] = []) -> Text {
+  var lanes = Lanes(4)
+  for id, size in main {
+    _ = lanes.join(new_party(id, size, false), :main, gate.singles_lane)
   }
 
-  lanes
+  for at, size in singles {
+    _ = lanes.join(new_party(main.size + at, size, true), :singles, gate.singles_lane)
+  }
+
+  load_all(lanes, gate)
 }
 
 // Loads chairs until nobody is left, and returns who rode on each.
-fn chairs(take lanes: Lanes) -> Text {
+fn load_all(take lanes: Lanes, gate: Gate) -> Text {
   var loads = List<Text>()
-  while lanes.waiting() > 0 { loads.push(letters(lanes.load(loads.size).unload())) }
+  while lanes.waiting() > 0 { loads.push(letters(lanes.load(gate, loads.size).unload())) }
   lanes.finish()
   loads.join(" ")
 }
 
 test "with no rules, each party has a chair to itself" {
-  expect chairs(lanes_with(Gate {}, [2, 2, 1, 4])) == "aa bb c dddd"
+  expect chairs(Gate {}, [2, 2, 1, 4]) == "aa bb c dddd"
 }
 
 test "looking one ahead shares chairs, and nobody overtakes" {
-  expect chairs(lanes_with(Gate { look_ahead: 1 }, [2, 1, 1, 3, 2, 1])) == "aabc ddd eef"
+  expect chairs(Gate { look_ahead: 1 }, [2, 1, 1, 3, 2, 1]) == "aabc ddd eef"
 }
 
 test "looking further calls forward a party that fits" {
-  expect chairs(lanes_with(Gate { look_ahead: 2 }, [3, 2, 1, 2])) == "aaac bbdd"
-  expect chairs(lanes_with(Gate { look_ahead: 2 }, [3, 2, 3, 1])) == "aaa bbd ccc"
+  expect chairs(Gate { look_ahead: 2 }, [3, 2, 1, 2]) == "aaac bbdd"
+  expect chairs(Gate { look_ahead: 2 }, [3, 2, 3, 1]) == "aaa bbd ccc"
 }
 
 test "the singles lane fills the seats that are left" {
-  expect chairs(lanes_with(Gate { singles_lane: true }, [3, 4, 2], [2, 6]))
-    == "aaad bbbb ccde eeee e"
+  expect chairs(Gate { singles_lane: true }, [3, 4, 2], [2, 6]) == "aaad bbbb ccde eeee e"
 }
 
 test "the singles lane can have its own turn" {
   gate = Gate { singles_lane: true, singles_first_every: 2, look_ahead: 1 }
-  expect chairs(lanes_with(gate, [4, 4, 3], [5])) == "aaaa dddd bbbb dccc"
+  expect chairs(gate, [4, 4, 3], [5]) == "aaaa dddd bbbb dccc"
 }
 
 const always_singles_first = Gate { singles_lane: true, singles_first_every: 1 }
 
 test "on the singles' turn, the first party takes the seats that are left, and no other does" {
-  expect chairs(lanes_with(always_singles_first, [3, 1], [1])) == "caaa b"
-  expect chairs(lanes_with(always_singles_first, [1, 1], [1])) == "ca b"
-  expect chairs(lanes_with(always_singles_first, [1, 1])) == "a b"
+  expect chairs(always_singles_first, [3, 1], [1]) == "caaa b"
+  expect chairs(always_singles_first, [1, 1], [1]) == "ca b"
+  expect chairs(always_singles_first, [1, 1]) == "a b"
 }
 
 test "a first party that doesn't fit beside the singles stays, and only look_ahead passes it" {
-  expect chairs(lanes_with(always_singles_first, [3, 1], [2])) == "cc aaa b"
-  expect chairs(lanes_with(always_singles_first, [9, 1], [1])) == "c aaaa aaaa a b"
-  expect chairs(lanes_with(Gate { ..always_singles_first, look_ahead: 2 }, [3, 1], [2]))
-    == "ccb aaa"
+  expect chairs(always_singles_first, [3, 1], [2]) == "cc aaa b"
+  expect chairs(always_singles_first, [9, 1], [1]) == "c aaaa aaaa a b"
+  expect chairs(Gate { ..always_singles_first, look_ahead: 2 }, [3, 1], [2]) == "ccb aaa"
 }
 
 test "the rest of a large party boards beside the singles if it fits" {
   (size, expected) = each((7, "baaa"), (8, "b aaaa"))
-  var lanes = lanes_with(always_singles_first, [size])
-  first = letters(lanes.load(0).unload())
-  _ = lanes.join(new_party(1, 1, true), :singles)
-  expect (first, chairs(lanes)) == ("aaaa", expected)
+  var lanes = Lanes(4)
+  _ = lanes.join(new_party(0, size, false), :main, true)
+  first = letters(lanes.load(always_singles_first, 0).unload())
+  _ = lanes.join(new_party(1, 1, true), :singles, true)
+  expect (first, load_all(lanes, always_singles_first)) == ("aaaa", expected)
 }
 
 test "a party that's larger than a chair takes as few as it can" {
-  expect chairs(lanes_with(Gate { look_ahead: 3 }, [1, 9, 4, 2])) == "add bbbb bbbb b cccc"
+  expect chairs(Gate { look_ahead: 3 }, [1, 9, 4, 2]) == "add bbbb bbbb b cccc"
 }
 
 test "the singles lane takes both the lift's rule and the party's agreement" {
   singles_lane = each(false, true)
   agrees = each(false, true)
-  var lanes = Lanes(4, Gate { singles_lane })
-  lane = lanes.join(new_party(0, 2, agrees), :singles)
-  expect chairs(lanes) == "aa"
+  var lanes = Lanes(4)
+  lane = lanes.join(new_party(0, 2, agrees), :singles, singles_lane)
+  expect load_all(lanes, Gate { singles_lane }) == "aa"
   expect (lane == :singles) == (singles_lane and agrees)
+}
+
+test "those in the singles lane still fill the seats that are left under a gate that has none" {
+  var lanes = Lanes(4)
+  _ = lanes.join(new_party(0, 3, false), :main, true)
+  _ = lanes.join(new_party(1, 2, true), :singles, true)
+  expect load_all(lanes, Gate {}) == "aaab b"
 }
