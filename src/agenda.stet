@@ -8,8 +8,20 @@ pub fn Agenda.new<T: Any>() -> Agenda<T> { Agenda { now: 0, slots: Deque() } }
 pub fn Agenda.add(edit self, time: Int, take item: T) {
   require time >= @now
 
-  while @slots.size <= time - @now { @slots.push_back(Deque()) }
+  @extend_to(time)
   @slots[time - @now].push_back(item)
+}
+
+// Puts an item ahead of those that are already due in its second.
+pub fn Agenda.add_first(edit self, time: Int, take item: T) {
+  require time >= @now
+
+  @extend_to(time)
+  @slots[time - @now].push_front(item)
+}
+
+fn Agenda.extend_to(edit self, time: Int) {
+  while @slots.size <= time - @now { @slots.push_back(Deque()) }
 }
 
 // Moves the clock on to the next item, and returns it.
@@ -40,4 +52,12 @@ test "items come out by time, and ties in the order that they went in" (times: L
 
   while agenda.pop() is some(index) { popped.push((agenda.now, index)) }
   expect popped == added.sorted()
+}
+
+test "an item can go first in its second" {
+  var agenda = Agenda.new<Int>()
+  agenda.add(4, 1)
+  agenda.add(5, 3)
+  agenda.add_first(5, 2)
+  for item in 1..=3 { expect agenda.pop() == item }
 }

@@ -3,12 +3,14 @@
 import ./crowd { Crowd, Guest, Party }
 import ./events { Departure, Event, Place }
 import ./resort { Plan, Resort, StationId }
+import ./shift_audit { Span, admits_singles, spans_in }
 
 data Sighting { place: Place, since: Int }
 
 type Audit {
   resort: read Resort,
   plan: read Plan,
+  spans: List<Span>,
   crowd: read Crowd,
   // These are by guest, and none until they arrive.
   sightings: List<Sighting?>,
@@ -20,6 +22,7 @@ pub fn audit(resort: Resort, plan: Plan, crowd: Crowd, log: [(Int, Event)]) {
   var inspector = Audit {
     resort,
     plan,
+    spans: spans_in(plan, log),
     crowd,
     sightings: crowd.guests.map(_ => none),
     chairs_by_lift: resort.lifts.map(_ => 0),
@@ -30,7 +33,7 @@ pub fn audit(resort: Resort, plan: Plan, crowd: Crowd, log: [(Int, Event)]) {
     match event {
       :moved(guest, place) => inspector.see_move(time, guest, place)
       :chair_left(departure) => inspector.see_chair(time, departure)
-      :queue_measured(_) | :sign_posted(_, _) => {}
+      :queue_measured(_) | :sign_posted(_, _) | :shift(_) => {}
     }
   }
 
@@ -59,7 +62,8 @@ fn Audit.check_move(self, guest: Guest, party: Party, last: Sighting, next: Sigh
   match (last.place, next.place) {
     (:station(station), :queue(id, lane)) => {
       expect @resort.lifts[id].bottom == station and next.since < @resort.lifts[id].closes
-      expect lane == :main or (party.agrees_to_singles and @plan.gates[id].singles_lane)
+      expect lane == :main
+        or (party.agrees_to_singles and admits_singles(@plan, @spans, id, next.since))
     }
     (:queue(id, _), :chair(boarded)) => expect id == boarded
     (:chair(id), :station(station)) => {

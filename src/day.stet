@@ -9,14 +9,15 @@ import ./gate { Chair, Lanes }
 import ./journey { Stop, Traveler, can_ski, is_cut_off }
 import ./piste_map { PisteMap, descent_seconds, no_waits }
 import ./resort { LiftId, Plan, Resort, RunId, StationId }
+import ./roster { Roster }
 import ./skier { Group, Skier }
 
 // Every Skier is in `agenda`, `lanes` or `gathering`.
 type Day {
   map: read PisteMap,
-  plan: read Plan,
   agenda: Agenda<Task>,
   lanes: List<Lanes>,
+  roster: Roster,
   // For each party, those who are at a station, waiting for their friends.
   gathering: List<List<Skier>>,
   parties: List<Party>,
@@ -37,6 +38,7 @@ type Task =
   | unload_chair(LiftId, Chair)
   | measure_queue(LiftId)
   | post_sign(LiftId, Int)
+  | change_shifts
 
 // Draws a crowd from the seed, and calls `observe` with the time of each event, in order.
 pub fn simulate_day(map: PisteMap, plan: Plan, seed: i128, observe: fn(Int, Event)) -> Crowd
@@ -70,6 +72,10 @@ fn Day.new(map: PisteMap, plan: Plan, drawn: Crowd, seed: i128) -> Day {
     agenda.add(0, :measure_queue(id))
   }
 
+  for time in Set.of(plan.shifts.flat_map(shift => [shift.from, shift.until])) {
+    agenda.add_first(time, :change_shifts)
+  }
+
   for _ in drawn.parties { gathering.push([]) }
   for guest in drawn.guests {
     party = drawn.parties[guest.party]
@@ -78,9 +84,9 @@ fn Day.new(map: PisteMap, plan: Plan, drawn: Crowd, seed: i128) -> Day {
 
   Day {
     map,
-    plan,
     agenda,
     lanes,
+    roster: Roster(resort, plan),
     gathering,
     parties: drawn.parties,
     luck: drawn.parties.map(party => random.stream(seed, 1 + party.id)),
@@ -114,6 +120,21 @@ fn Day.perform(edit self, take task: Task) {
     :unload_chair(lift, chair) => @all_reach(chair.unload(), @map.resort.lifts[lift].top)
     :measure_queue(lift) => @measure_queue(lift)
     :post_sign(lift, wait) => @post_sign(lift, wait)
+    :change_shifts => @change_shifts()
+  }
+}
+
+// This runs first in each second in which a shift may start or end. One change can lead to another,
+// so it goes around the lifts until there are no more.
+fn Day.change_shifts(edit self) {
+  var is_settled = false
+  while not is_settled {
+    is_settled = true
+    for id: LiftId, _ in @map.resort.lifts {
+      change = @roster.change(id, @agenda.now, @lanes[Int(id)].size_of(:singles)) else continue
+      @events.push(:shift(change))
+      is_settled = false
+    }
   }
 }
 
@@ -157,7 +178,7 @@ fn Day.join_queue(edit self, take group: Group, lift: LiftId) {
   edit lanes = @lanes[Int(lift)]
   quicker =
     @forecasts[Int(lift)].quicker_lane(lanes.size_of(:main), lanes.size_of(:singles), group.size())
-  lane = lanes.join(group, quicker, @plan.gates[lift].singles_lane)
+  lane = lanes.join(group, quicker, @roster.is_singles_open(lift, @agenda.now))
   for guest in guests { @events.push(:moved(guest, :queue(lift, lane))) }
 }
 
@@ -216,8 +237,14 @@ fn Day.load_chair(edit self, id: LiftId, number: Size) {
   if @agenda.now >= lift.closes and lanes.waiting() == 0 { return }
 
   main_before = lanes.size_of(:main)
-  chair = lanes.load(@plan.gates[id], number)
+  chair = lanes.load(@roster.gate(id), number)
   @forecasts[Int(id)].record(main_before, lanes.size_of(:main))
+
+  // Overtime ends one second after the last of the singles boards.
+  if lanes.size_of(:singles) == 0 and @roster.is_in_overtime(id, @agenda.now) {
+    @agenda.add_first(@agenda.now + 1, :change_shifts)
+  }
+
   @send_up(chair, id)
   @agenda.add(lift.chair_time(number + 1), :load_chair(id, number + 1))
 }

@@ -1,8 +1,10 @@
 import ./audit { audit }
 import ./choice_audit { audit_choices }
 import ./queue_audit { audit_queues }
-import ./resort { Abilities, Gate, Lift, Resort, SizeShare, Station, Stay, Wave }
-import ./samples { at, random_resort, random_resort_without_queues, short_cut, valley }
+import ./resort { Abilities, Gate, Lift, Resort, Shift, SizeShare, Station, Stay, Wave }
+import ./samples { at, random_resort, random_resort_without_queues, random_staffed_resort }
+import ./samples { short_cut, valley }
+import ./shift_audit { audit_shifts, spans_in }
 
 // Everyone is in a party of the same size, arrives at the same time and skis at the map's speed.
 fn uniform(guests: u16, party_size: u8, arrives: Int, ability: Abilities) -> Resort {
@@ -127,6 +129,42 @@ test "every rule holds all day at awkward resorts" {
 
   // The audit would show little if these never happened.
   expect stranded > 100 and in_singles > 100 and late_riders > 100
+}
+
+test "every rule holds all day while attendants work their shifts" {
+  set_time_limit(120s)
+  var late = 0, missed = 0, overtime = 0, relieved = 0
+  for seed in 0..400 {
+    sample = random_staffed_resort(seed)
+    plan = sample.plans[0]
+    (drawn, log) = recorded(sample, plan, seed)
+    audit(sample, plan, drawn, log)
+    audit_queues(sample, plan, drawn, log)
+    audit_choices(sample, drawn, log)
+    audit_shifts(plan, log)
+
+    spans = spans_in(plan, log)
+    for shift in plan.shifts {
+      span = spans[shift.id]
+      if span.started is none { missed += 1 } else if span.started != shift.from { late += 1 }
+      if not span.covers(shift.until) { continue }
+      overtime += 1
+      relieved += plan.shifts.count(
+        next => next.lift == shift.lift and spans[next.id].started == span.ended
+      )
+    }
+  }
+
+  // The audit would show little if these never happened.
+  expect late > 30 and missed > 30 and overtime > 100 and relieved > 100
+}
+
+test "shifts that keep the usual gates give the same day as no shifts" (seed: u32) {
+  sample = random_staffed_resort(seed)
+  plain = Plan { ..sample.plans[0], shifts: [] }
+  shifts = sample.plans[0].shifts.map(shift => Shift { ..shift, gate: plain.gates[shift.lift] })
+  (_, log) = recorded(sample, Plan { ..plain, shifts }, seed)
+  expect log.filter(((_, event)) => event is not :shift(_)) == recorded(sample, plain, seed).1
 }
 
 // Lists each guest's speed on each descent of the Road, which is the only run for a beginner.

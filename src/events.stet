@@ -2,6 +2,7 @@
 import ./crowd { Guest }
 import ./gate { Lane }
 import ./resort { LiftId, RunId, StationId }
+import ./roster { ShiftChange }
 
 pub type Place =
   | station(StationId)
@@ -17,5 +18,6 @@ pub type Event =
   | chair_left(Departure)
   | queue_measured(LiftId)
   | sign_posted(LiftId, Int)
+  | shift(ShiftChange)
 
 pub data Departure { lift: LiftId, riders: Int, left_waiting: Int }

@@ -4,11 +4,11 @@ import ./crowd { Crowd, Guest, Party }
 import ./events { Event, Place }
 import ./gate { Lane }
 import ./resort { Gate, Lift, LiftId, Plan, Resort, SignTiming }
+import ./shift_audit { admits_singles, gate_at, spans_in }
 
 // Each list of skiers has the id of each one's party, from the front to the back.
 type Queue {
   lift: read Lift,
-  gate: Gate,
   main: List<Size> = [],
   singles: List<Size> = [],
   boarding: List<Size> = [],
@@ -21,13 +21,18 @@ data PastChair { main_had_queue: Bool, main_riders: Int }
 data Reading { time: Int, wait: Int }
 
 pub fn audit_queues(resort: Resort, plan: Plan, crowd: Crowd, log: [(Int, Event)]) {
+  spans = spans_in(plan, log)
   for id: LiftId, lift in resort.lifts {
-    var queue = Queue { lift, gate: plan.gates[id] }
+    var queue = Queue { lift }
     for (time, event) in log {
       match event {
-        :moved(guest, :queue(at, lane)) if at == id => queue.join(crowd.parties[guest.party], lane)
+        :moved(guest, :queue(at, lane)) if at == id => {
+          queue.join(crowd.parties[guest.party], lane, admits_singles(plan, spans, id, time))
+        }
         :moved(guest, :chair(at)) if at == id => queue.boarding.push(guest.party)
-        :chair_left(departure) if departure.lift == id => queue.see_chair(time)
+        :chair_left(departure) if departure.lift == id => {
+          queue.see_chair(time, gate_at(plan, spans, id, time))
+        }
         :queue_measured(at) if at == id => {
           queue.measured.push(Reading { time, wait: queue.main_wait() })
         }
@@ -44,10 +49,10 @@ pub fn audit_queues(resort: Resort, plan: Plan, crowd: Crowd, log: [(Int, Event)
 fn Queue.count_of(self, party: Size) -> Int { (@main + @singles).count(id => id == party) }
 
 // The first of a party to join picks the lane, and the rest follow.
-fn Queue.join(edit self, party: Party, lane: Lane) {
+fn Queue.join(edit self, party: Party, lane: Lane, singles_open: Bool) {
   is_first = @count_of(party.id) == 0
   if is_first {
-    may_split = party.agrees_to_singles and @gate.singles_lane
+    may_split = party.agrees_to_singles and singles_open
     expect (lane == :singles) == (may_split and @singles_wait(party.size) < @main_wait())
   }
 
@@ -56,29 +61,27 @@ fn Queue.join(edit self, party: Party, lane: Lane) {
   line.push(party.id)
 }
 
-fn Queue.see_chair(edit self, time: Int) {
+fn Queue.see_chair(edit self, time: Int, gate: Gate) {
   expect time < @lift.closes or not (@main + @singles).is_empty()
 
   in_main = @main.size
-  due = @load_by_the_rules(@chairs.size + 1)
+  due = @load_by_the_rules(gate, @chairs.size + 1)
   @chairs.push(PastChair { main_had_queue: in_main > 0, main_riders: in_main - @main.size })
   expect @boarding.sorted() == due.sorted()
   @boarding.clear()
 }
 
 // The day's first chair is number 1.
-fn Queue.load_by_the_rules(edit self, number: Int) -> List<Size> {
+fn Queue.load_by_the_rules(edit self, gate: Gate, number: Int) -> List<Size> {
   var riders = List<Size>()
-  if @gate.singles_first_every is some(period) and number % period == 0 {
-    @add_singles(edit riders)
-  }
+  if gate.singles_first_every is some(period) and number % period == 0 { @add_singles(edit riders) }
 
   var left = List<Size>(), passed_over = 0
   for place, party in @main.chunks_by(id => id) {
     fits = riders.size + party.size <= @lift.seats
     boarders = if riders.is_empty() {
       min(party.size, Int(@lift.seats))
-    } else if fits and (place == 0 or passed_over < @gate.look_ahead) {
+    } else if fits and (place == 0 or passed_over < gate.look_ahead) {
       party.size
     } else {
       0

@@ -1,7 +1,7 @@
 // Resorts that several modules' tests use.
 import random { Rng }
 import ./resort { Gate, Level, Lift, LiftId, Plan, Resort, Run, SizeShare, Station, StationId }
-import ./resort { Stay, Wave }
+import ./resort { Shift, Stay, Wave }
 import ./resort_file
 
 // One lift up from the village, and a bowl behind the peak that only a second lift leads out of.
@@ -89,6 +89,37 @@ pub fn random_resort(seed: Int) -> Resort {
   made.plans = [Plan { name: "random", gates }]
   made.signs.refresh_minutes = rng.between(1, 10)
   made.guests.whim_minutes = rng.below(10)
+  made
+}
+
+// Makes an awkward resort where three attendants move between busy lifts. Its shifts, its chairs
+// and some of its arrivals are on whole minutes, so that they often fall in the same second.
+pub fn random_staffed_resort(seed: Int) -> Resort {
+  var rng = random.stream(seed, 1), made = random_resort(seed), shifts = List<Shift>()
+  for position in 0..made.lifts.size {
+    id = LiftId.at(made.lifts, position)
+    made.lifts[id].chairs_per_hour = 60 / rng.between(1, 3)
+    if rng.chance(0.6) { made.plans[0].gates[id] = Gate {} }
+    starts = at(9, 5 * rng.below(12))
+    made.arrivals.push(Wave { station: made.lifts[id].bottom, starts, ends: starts, guests: 20 })
+  }
+
+  for _ in 0..40 {
+    from = at(9, 5 * rng.below(18))
+    shift = Shift {
+      id: shifts.size,
+      attendant: "a{rng.below(3)}",
+      lift: LiftId.at(made.lifts, rng.below(made.lifts.size)),
+      from,
+      until: from + at(0, 5 * rng.between(1, 4)),
+      gate: random_gate(edit rng),
+    }
+
+    rivals = shifts.filter(other => other.lift == shift.lift or other.attendant == shift.attendant)
+    if rivals.all(other => other.until <= from or shift.until <= other.from) { shifts.push(shift) }
+  }
+
+  made.plans[0].shifts = shifts
   made
 }
 

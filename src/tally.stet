@@ -61,7 +61,7 @@ fn Counter.see(edit self, time: Int, event: Event) {
   match event {
     :moved(guest, place) => @see_move(time, guest, place)
     :chair_left(departure) => @see_chair(departure)
-    :queue_measured(_) | :sign_posted(_, _) => {}
+    :queue_measured(_) | :sign_posted(_, _) | :shift(_) => {}
   }
 }
 
