@@ -22,6 +22,7 @@ pub fn day_report(resort: Resort, plan: Plan, seed: u64, tally: Tally) -> Text u
     + waits_by_hour(lifts, total.waits)
     + rides(tally)
     + stranded(resort, tally)
+    + shifts(resort, plan, tally)
 }
 
 fn seats(lifts: [NamedLift]) -> Text {
@@ -123,6 +124,28 @@ fn stranded(resort: Resort, tally: Tally) -> Text {
 
   heading = "Stranded by closing times: {tally.stranded.size.with_noun("guest", "guests")}"
   section(heading, rows, text_columns: 2)
+}
+
+fn shifts(resort: Resort, plan: Plan, tally: Tally) -> Text {
+  if plan.shifts.is_empty() { return "" }
+
+  var rows: List<List<Text>> = [
+    ["Attendant", "Lift", "Started", "Ended", "Late", "Overtime", "Riders"],
+  ]
+  for shift in plan.shifts {
+    figures = tally.shifts[shift.id]
+    rows.push([
+      shift.attendant,
+      resort.lifts[shift.lift].name,
+      figures.started.map(clock) else "-",
+      figures.ended.map(clock) else "-",
+      ratio(figures.late_seconds, 60),
+      ratio(figures.overtime_seconds, 60),
+      figures.riders.with_commas(),
+    ])
+  }
+
+  section("Shifts (late and overtime in minutes)", rows, text_columns: 2)
 }
 
 fn hour_of(wait: Wait) -> Int { wait.began / seconds_per_hour }

@@ -1,10 +1,11 @@
 // Works out each row of the report again, straight from the day's events and without the tally.
 import ./crowd { Crowd, Guest }
 import ./day { simulate_day }
-import ./events { Departure, Place }
+import ./events { Departure, Event, Place }
 import ./piste_map { PisteMap }
 import ./resort { Lift }
-import ./samples { random_resort }
+import ./samples { random_resort, random_staffed_resort }
+import ./shift_audit { spans_in }
 import ./tally { tally_day }
 
 data Move { time: Int, guest: Guest, place: Place }
@@ -14,10 +15,11 @@ data Queueing { lift: LiftId, lane: Lane, began: Int, seconds: Int, is_late: Boo
 data Scope { name: Text, chairs: List<Departure>, waits: List<Queueing> }
 
 fn expected_rows(resort: Resort, seed: Int) -> List<Text> {
-  var moves = List<Move>(), chairs = List<Departure>()
+  var moves = List<Move>(), chairs = List<Departure>(), log = List<(Int, Event)>()
   crowd = simulate_day(PisteMap(resort), resort.plans[0], seed, (time, event) => {
     if event is :moved(guest, place) { moves.push(Move { time, guest, place }) }
     if event is :chair_left(departure) { chairs.push(departure) }
+    log.push((time, event))
   })
 
   days = crowd.guests.map(guest => moves.filter(move => move.guest == guest))
@@ -40,6 +42,7 @@ fn expected_rows(resort: Resort, seed: Int) -> List<Text> {
     )
     + [ride_row("All guests", days)]
     + stranded_rows(resort, crowd, moves)
+    + shift_rows(resort, resort.plans[0], log)
 }
 
 fn queueings(lifts: [Lift], day: [Move]) -> List<Queueing> {
@@ -110,6 +113,21 @@ fn stranded_rows(resort: Resort, crowd: Crowd, moves: [Move]) -> List<Text> {
   })
 }
 
+fn shift_rows(resort: Resort, plan: Plan, log: [(Int, Event)]) -> List<Text> {
+  spans = spans_in(plan, log)
+  plan.shifts.map(shift => {
+    (names, span) = ("{shift.attendant} {resort.lifts[shift.lift].name}", spans[shift.id])
+    (some(start), some(end)) = (span.started, span.ended)
+      else return "{names} - - {ratio(shift.until - shift.from, 60)} 0.0 0"
+    riders = log.count(((time, event)) => {
+      start <= time < end and event is :moved(_, :chair(lift)) and lift == shift.lift
+    })
+
+    "{names} {clock(start)} {clock(end)} {ratio(start - shift.from, 60)} "
+      + "{ratio(end - shift.until, 60)} {riders}"
+  })
+}
+
 // Returns the least value that at least this percentage of them don't exceed.
 fn covering(values: [Int], share: Int) -> Int? {
   values.filter(value => 100 * values.count(other => other <= value) >= share * values.size).min()
@@ -129,8 +147,9 @@ fn printed_rows(report: Str) -> List<Text> {
 
 test "every figure in the report follows from the day's events" {
   set_time_limit(120s)
+  is_staffed = each(false, true)
   for seed in 0..100 {
-    sample = random_resort(seed)
+    sample = if is_staffed { random_staffed_resort(seed) } else { random_resort(seed) }
     tally = tally_day(PisteMap(sample), sample.plans[0], seed)
     report = day_report(sample, sample.plans[0], u64(seed), tally)
     expect printed_rows(report) == expected_rows(sample, seed)

@@ -165,3 +165,27 @@ test "check refuses a plan that has an attendant at two lifts at once" with scen
     )
   })
 }
+
+test "a shift loads the chair at its start, and not the one at its end" with scenarios {
+  expect_output("day", "shift-short.json", "shift-short.txt")
+}
+
+test "an attendant works overtime until the singles have boarded" with scenarios {
+  expect_output("day", "shift-overtime.json", "shift-overtime.txt")
+}
+
+test "overtime makes an attendant miss one shift and be late for the next" with scenarios {
+  expect_output("day", "shift-late.json", "shift-late.txt")
+}
+
+test "a relief frees the attendant on overtime, and takes over their singles" with scenarios {
+  expect_output("day", "shift-relief.json", "shift-relief.txt")
+}
+
+test "two attendants on overtime swap lifts once one of them is free" with scenarios {
+  expect_output("day", "shift-swap.json", "shift-swap.txt")
+}
+
+test "a usual singles lane needs no overtime, and a shift can follow closing" with scenarios {
+  expect_output("day", "shift-usual-lane.json", "shift-usual-lane.txt")
+}

@@ -5,9 +5,12 @@ import ./events { Departure, Event, Place }
 import ./gate { Lane }
 import ./piste_map { PisteMap }
 import ./resort { LiftId, Plan, Resort, StationId }
+import ./roster { ShiftChange }
 
 pub data Tally {
   lifts: SideTable<LiftId, LiftTally>,
+  // These are in the order of the plan's shifts.
+  shifts: List<ShiftTally>,
   rides_by_guest: List<Int> = [],
   stranded: List<Stranding> = [],
   crowd: Crowd = Crowd {},
@@ -27,11 +30,28 @@ pub data Wait { lane: Lane, began: Int, seconds: Int, boarded_after_closing: Boo
 
 pub data Stranding { guest: Guest, station: StationId, time: Int }
 
-type Counter { resort: read Resort, tally: Tally, queued_by_guest: List<Queued?> = [] }
+// A missed shift has neither a start nor an end.
+pub data ShiftTally {
+  started: Int? = none,
+  ended: Int? = none,
+  worked_seconds: Int = 0,
+  late_seconds: Int,
+  overtime_seconds: Int = 0,
+  riders: Int = 0,
+}
+
+type Counter {
+  resort: read Resort,
+  plan: read Plan,
+  tally: Tally,
+  queued_by_guest: List<Queued?> = [],
+  shift_by_lift: SideTable<LiftId, Size?>,
+}
+
 data Queued { lift: LiftId, lane: Lane, since: Int }
 
 pub fn tally_day(map: PisteMap, plan: Plan, seed: i128) -> Tally uses nothing {
-  var counter = Counter(map.resort)
+  var counter = Counter(map.resort, plan)
   drawn = simulate_day(map, plan, seed, (time, event) => counter.see(time, event))
   counter.tally.crowd = drawn
   take counter.tally
@@ -52,16 +72,21 @@ pub fn Tally.all_lifts(self, resort: Resort) -> LiftTally {
   total
 }
 
-fn Counter.new(resort: Resort) -> Counter {
+fn Counter.new(resort: Resort, plan: Plan) -> Counter {
   lifts = SideTable<LiftId, LiftTally>.filled(resort.lifts, LiftTally {})
-  Counter { resort, tally: Tally { lifts } }
+  shift_by_lift = SideTable<LiftId, Size?>.filled(resort.lifts, none)
+
+  // Until a shift starts it counts as missed, which is late by its whole length.
+  shifts = plan.shifts.map(shift => ShiftTally { late_seconds: shift.until - shift.from })
+  Counter { resort, plan, tally: Tally { lifts, shifts }, shift_by_lift }
 }
 
 fn Counter.see(edit self, time: Int, event: Event) {
   match event {
     :moved(guest, place) => @see_move(time, guest, place)
     :chair_left(departure) => @see_chair(departure)
-    :queue_measured(_) | :sign_posted(_, _) | :shift(_) => {}
+    :shift(change) => @see_shift(time, change)
+    :queue_measured(_) | :sign_posted(_, _) => {}
   }
 }
 
@@ -91,4 +116,23 @@ fn Counter.see_chair(edit self, departure: Departure) {
   lift.riders += departure.riders
   lift.empty_seats += empty
   lift.wasted_seats += min(empty, departure.left_waiting)
+  if @shift_by_lift[departure.lift] is some(id) { @tally.shifts[id].riders += departure.riders }
+}
+
+fn Counter.see_shift(edit self, time: Int, change: ShiftChange) {
+  match change {
+    :started(id) => {
+      edit figures = @tally.shifts[id]
+      figures.started = time
+      figures.late_seconds = time - @plan.shifts[id].from
+      @shift_by_lift[@plan.shifts[id].lift] = id
+    }
+    :ended(id) => {
+      edit figures = @tally.shifts[id]
+      figures.ended = time
+      figures.worked_seconds = time - (figures.started else panic("a shift starts before it ends"))
+      figures.overtime_seconds = time - @plan.shifts[id].until
+      @shift_by_lift[@plan.shifts[id].lift] = none
+    }
+  }
 }

@@ -4,7 +4,7 @@ test "a wait runs from the opening or from joining, until boarding" {
   sample = valley()
   front = samples.lift(sample, "Front")
   guest = Guest { id: 1, party: 0, ability: :red, speed: 100 }
-  var counter = Counter(sample)
+  var counter = Counter(sample, sample.plans[0])
   counter.see(at(8, 30), :moved(guest, :queue(front, :main)))
   counter.see(at(9, 2), :moved(guest, :chair(front)))
   counter.see(at(11, 50), :moved(guest, :queue(front, :singles)))
@@ -19,7 +19,7 @@ test "a wait runs from the opening or from joining, until boarding" {
 test "an empty seat is wasted only if someone was waiting for it" {
   sample = valley()
   lift = samples.lift(sample, "Front")
-  var counter = Counter(sample)
+  var counter = Counter(sample, sample.plans[0])
   for (riders, left_waiting) in [(1, 0), (1, 2), (3, 9), (4, 9)] {
     counter.see(0, :chair_left(Departure { lift, riders, left_waiting }))
   }
