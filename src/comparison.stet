@@ -1,7 +1,7 @@
 // Runs every plan on the same days, and sets them beside the first.
 import cores
 import ./piste_map { PisteMap }
-import ./resort { LiftId, Plan, Positive, Resort }
+import ./resort { LiftId, Plan, Positive, Resort, seconds_per_hour }
 import ./tally { LiftTally, tally_day }
 import ./verdict { Effects, Totals, Trend, trend, verdict }
 import ./wording { labeled, percent, ratio, section }
@@ -15,6 +15,10 @@ data Outcome {
   wasted_seats: Int,
   waiting: Waiting,
   waiting_by_lift: List<Waiting>,
+  // These are totals over the plan's shifts.
+  worked_seconds: Int = 0,
+  late_seconds: Int = 0,
+  overtime_seconds: Int = 0,
 }
 
 data Waiting { seconds: Int, waits: Int }
@@ -44,6 +48,7 @@ pub fn compare(resort: Resort, first_seed: u64, days: Positive) -> Text uses tas
     + "with the same guests under each plan\n"
     + overview(trials)
     + waits_by_lift(resort, trials)
+    + shifts(resort, trials)
     + verdicts(resort, trials)
 }
 
@@ -60,6 +65,9 @@ fn outcome(map: PisteMap, plan: Plan, seed: i128) -> Outcome {
     wasted_seats: total.wasted_seats,
     waiting: waiting_at(total),
     waiting_by_lift,
+    worked_seconds: tally.shifts.sum(shift => shift.worked_seconds),
+    late_seconds: tally.shifts.sum(shift => shift.late_seconds),
+    overtime_seconds: tally.shifts.sum(shift => shift.overtime_seconds),
   }
 }
 
@@ -96,6 +104,33 @@ fn waits_by_lift(resort: Resort, trials: [Trial]) -> Text {
   }
 
   section("Mean wait, in minutes", rows)
+}
+
+fn shifts(resort: Resort, trials: [Trial]) -> Text {
+  if resort.plans.all(plan => plan.shifts.is_empty()) { return "" }
+
+  var rows: List<List<Text>> = [["Plan", "Hours", "Late", "Overtime", "Extra rides per hour"]]
+  for at, Trial { plan, days } in trials {
+    if resort.plans[at].shifts.is_empty() { continue }
+    rows.push([
+      plan,
+      ratio(days.sum(day => day.worked_seconds), seconds_per_hour * days.size),
+      ratio(days.sum(day => day.late_seconds), 60 * days.size),
+      ratio(days.sum(day => day.overtime_seconds), 60 * days.size),
+      extra_rides_per_hour(trials[0].days, days),
+    ])
+  }
+
+  section("Shifts on an average day (late and overtime in minutes)", rows)
+}
+
+fn extra_rides_per_hour(baseline: [Outcome], days: [Outcome]) -> Text {
+  rides = days.sum(day => day.riders) - baseline.sum(day => day.riders)
+  seconds = days.sum(day => day.worked_seconds) - baseline.sum(day => day.worked_seconds)
+  if seconds <= 0 { return "-" }
+
+  rate = ratio(rides * seconds_per_hour, seconds)
+  if rate == "-0.0" { "0.0" } else { rate }
 }
 
 fn verdicts(resort: Resort, trials: [Trial]) -> Text {

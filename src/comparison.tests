@@ -1,4 +1,4 @@
-import ./samples { parsed, valley }
+import ./samples { parsed, random_staffed_resort, valley }
 
 const bottleneck: Str = embed "../test/data/bottleneck.json"
 
@@ -164,4 +164,40 @@ test "every plan is judged against the first" {
   report = compare(sample, 1, 5)
   expect row_of(report, "again:") == row_of(report, "share:").replace("share", "again")
   expect report.count("Merely moves the queues.") == 2
+}
+
+// Takes each day's riders and the seconds that were worked.
+fn staffed_days(days: [(Int, Int)]) -> List<Outcome> {
+  days.map(((riders, worked_seconds)) => Outcome { ..day_with(riders), worked_seconds })
+}
+
+test "extra rides per hour come from the totals, and need longer hours than the first plan's" {
+  baseline = staffed_days([(1000, 3600), (1000, 3600)])
+  (first, second, expected) = each(
+    ((1100, 7200), (1000, 14400), "25.0"),
+    ((1001, 3601), (1000, 3600), "3600.0"),
+    ((990, 7200), (995, 7200), "-7.5"),
+    ((999, 50000), (1000, 50000), "0.0"),
+    ((1100, 7200), (1100, 0), "-"),
+    ((900, 3599), (900, 3600), "-"),
+  )
+
+  expect extra_rides_per_hour(baseline, staffed_days([first, second])) == expected
+}
+
+test "a plan's hours, lateness and overtime add up its shifts, on an average day" {
+  var late_plans = 0
+  for seed in 0..40 {
+    sample = random_staffed_resort(seed)
+    worked = [5, 6, 7].flat_map(day => tally_day(PisteMap(sample), sample.plans[0], day).shifts)
+    seconds = worked.filter_map(shift => (try shift.ended) - (try shift.started)).sum()
+    late = worked.sum(shift => shift.late_seconds)
+    overtime = worked.sum(shift => shift.overtime_seconds)
+    report = compare(sample, 5, 3)
+    expect row_of(report.cut_text("Shifts on").1 else panic("no table"), "random")
+      == "random {ratio(seconds, 3 * 3600)} {ratio(late, 3 * 60)} {ratio(overtime, 3 * 60)} -"
+    if late > 0 { late_plans += 1 }
+  }
+
+  expect late_plans > 0
 }

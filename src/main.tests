@@ -189,3 +189,7 @@ test "two attendants on overtime swap lifts once one of them is free" with scena
 test "a usual singles lane needs no overtime, and a shift can follow closing" with scenarios {
   expect_output("day", "shift-usual-lane.json", "shift-usual-lane.txt")
 }
+
+test "compare says what each plan's hours are worth" with scenarios {
+  expect_output("compare --days 2", "shift-value.json", "shift-value.txt")
+}
