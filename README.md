@@ -10,8 +10,8 @@ Build it with `stet release -o out/chairlifts`. Then:
     out/chairlifts moves examples/alp-sura.json
     out/chairlifts check examples/alp-sura.json
 
-- `compare` tries every gate plan in the file on the same guests, and judges each against the first.
-- `day` reports on one day: empty seats, waits by lift, lane and hour, who boarded after closing, rides per guest, and who was stranded where.
+- `compare` tries every gate plan in the file on the same guests, and judges each against the first. For each plan with shifts, it gives the hours worked and the extra rides that each extra hour buys.
+- `day` reports on one day: empty seats, waits by lift, lane and hour, who boarded after closing, rides per guest, who was stranded where, and when each shift really started and ended.
 - `moves` lists every move of every guest in that day, as CSV.
 - `check` only looks for mistakes in the file. A bad file or option makes any command exit with 2.
 
@@ -24,14 +24,20 @@ The first of those prints:
     today                 49%       26,139        24,184  14.9             10.1       0.0
     singles-at-sattel     58%       21,168        17,530  10.4             11.8       0.0
     singles               72%       14,321         8,710   4.8             14.6       0.0
-    attendants            80%        9,971         1,150   2.3             16.2       0.0
+    attendants            80%        9,969         1,196   2.3             16.2       0.0
+    peak                  67%       16,866        12,951   6.0             13.8       0.0
 
     Mean wait, in minutes
-    Lift            today  singles-at-sattel  singles  attendants
-    Dorfbahn         15.3               12.7      2.9         1.6
-    Sattel-Express   15.7                5.6      3.8         2.4
-    Hornlift         10.1                8.5      3.1         1.3
-    Seelift          16.5               23.0     16.2         7.0
+    Lift            today  singles-at-sattel  singles  attendants  peak
+    Dorfbahn         15.3               12.7      2.9         1.5   4.7
+    Sattel-Express   15.7                5.6      3.8         2.3   5.4
+    Hornlift         10.1                8.5      3.1         1.3   4.3
+    Seelift          16.5               23.0     16.2         7.2  14.1
+
+    Shifts on an average day (late and overtime in minutes)
+    Plan        Hours  Late  Overtime  Extra rides per hour
+    attendants   28.5   0.0       0.0                 534.4
+    peak          8.1   0.0       3.2                1146.7
 
     Compared with "today"
     singles-at-sattel: Fills chairs. Shortens the queues overall, but moves some of them.
@@ -40,6 +46,8 @@ The first of those prints:
     singles: Fills chairs. Shortens the queues.
       Shorter waits at Dorfbahn, Sattel-Express, Hornlift
     attendants: Fills chairs. Shortens the queues.
+      Shorter waits at Dorfbahn, Sattel-Express, Hornlift, Seelift
+    peak: Fills chairs. Shortens the queues.
       Shorter waits at Dorfbahn, Sattel-Express, Hornlift, Seelift
 
 If a plan strands a different total of guests than the first, its verdict says so, even when the change may be luck.
@@ -58,7 +66,7 @@ It's JSON, so start from a copy of [examples/alp-sura.json](examples/alp-sura.js
 | `arrivals` | Waves of `guests` who reach a `station` at random times between `from` and `until`. Overlap them to make a peak. |
 | `guests` | What the guests are like, as below. |
 | `signs` | The queues are measured every `refresh_minutes` (1 by default), and reach the signs `delay_minutes` later (5). |
-| `plans` | Each has a `name`, a `gate` for every lift, and in `lifts` a gate to use in its place at any lift that you name. |
+| `plans` | Each has a `name`, a usual `gate` for every lift, and in `lifts` one to use in its place at any lift that you name. It may have a list of `shifts`, as below. |
 
 | In `guests` | Default | Meaning |
 |-|-|-|
@@ -76,6 +84,14 @@ It's JSON, so start from a copy of [examples/alp-sura.json](examples/alp-sura.js
 | `look_ahead` | 0 | At 0, parties in the main lane don't share a chair with each other. At 1, the parties behind join the first until one doesn't fit. At 4, an attendant calls forward those that fit, until four have been passed over. |
 | `singles_lane` | false | A second lane fills the seats that are left. |
 | `singles_first_every` | never | The singles lane loads first on one chair in this many. The main lane's first party takes the seats that are left, if it fits. |
+
+A shift puts an attendant at a lift, and its gate replaces the whole of that lift's usual gate while it's on. It needs all five keys:
+
+    { "attendant": "Alpha", "lift": "Dorfbahn", "from": "10:00", "until": "14:00", "gate": { "singles_lane": true } }
+
+A plan's shifts may touch, but not overlap for one lift or one attendant. If the usual gate has no singles lane, the attendant shuts that lane at `until` and works overtime until it's empty, or until the next shift there starts. That can make them late for their own next shift, or miss it.
+
+**A usual gate counts no hours,** even if it would take an attendant to run it. So in `compare` the rides that it adds look free, or are credited to the plan's shifts. To see what a gate costs, give it by shifts, as the example's `attendants` and `peak` do.
 
 [NOTES.md](NOTES.md) has the finer rules, such as what happens at closing time.
 

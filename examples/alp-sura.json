@@ -46,6 +46,21 @@
     { "name": "today" },
     { "name": "singles-at-sattel", "lifts": { "Sattel-Express": { "singles_lane": true } } },
     { "name": "singles", "gate": { "singles_lane": true } },
-    { "name": "attendants", "gate": { "look_ahead": 4, "singles_lane": true, "singles_first_every": 10 } }
+    { "name": "attendants", "shifts": [
+      { "attendant": "Alpha", "lift": "Dorfbahn", "from": "08:30", "until": "16:00",
+        "gate": { "look_ahead": 4, "singles_lane": true, "singles_first_every": 10 } },
+      { "attendant": "Bravo", "lift": "Sattel-Express", "from": "08:30", "until": "16:15",
+        "gate": { "look_ahead": 4, "singles_lane": true, "singles_first_every": 10 } },
+      { "attendant": "Charlie", "lift": "Hornlift", "from": "09:00", "until": "15:45",
+        "gate": { "look_ahead": 4, "singles_lane": true, "singles_first_every": 10 } },
+      { "attendant": "Delta", "lift": "Seelift", "from": "09:00", "until": "15:30",
+        "gate": { "look_ahead": 4, "singles_lane": true, "singles_first_every": 10 } }
+    ] },
+    { "name": "peak", "shifts": [
+      { "attendant": "Alpha", "lift": "Dorfbahn", "from": "10:00", "until": "14:00",
+        "gate": { "look_ahead": 4, "singles_lane": true, "singles_first_every": 10 } },
+      { "attendant": "Bravo", "lift": "Sattel-Express", "from": "10:00", "until": "14:00",
+        "gate": { "look_ahead": 4, "singles_lane": true, "singles_first_every": 10 } }
+    ] }
   ]
 }

@@ -33,6 +33,22 @@ awk 'BEGIN {
 
 "$PROGRAM" compare large.json --days 2 | grep -F 'singles: Fills chairs.'
 
+# Each of 60 attendants is due at the next lift every minute, all day.
+sed 's/{"name": "singles".*//' large.json > staffed.json
+awk 'BEGIN {
+  printf "{\"name\": \"rota\", \"shifts\": ["
+  for (m = 0; m < 1439; m++) for (l = 0; l < 60; l++) {
+    printf "%s{\"attendant\": \"a%d\", \"lift\": \"l%d-%d\",", \
+      (m + l ? "," : ""), (l + m) % 60, l / 3, l % 3
+    printf "\"from\": \"%02d:%02d\", \"until\": \"%02d:%02d\",", \
+      m / 60, m % 60, (m + 1) / 60, (m + 1) % 60
+    printf "\"gate\": {\"singles_lane\": true}}\n"
+  }
+  printf "]}]}"
+}' >> staffed.json
+
+"$PROGRAM" day staffed.json --plan rota | grep -c '^a[0-9]' | grep -Fx 86340
+
 cat > extreme.json <<'END'
 {
   "name": "Extreme",

@@ -11,6 +11,10 @@ example=$(dirname "$0")/../examples/alp-sura.json
 diff first second
 grep -F 'attendants: Fills chairs. Shortens the queues.' first
 
+# Four attendants cover the lifts' opening hours, and two work four hours and a little overtime.
+grep -E '^attendants +28\.5 ' first
+grep -E '^peak +8\.1 ' first
+
 # These guests need two lifts to get back from the village, and the signs are too late to warn them.
 sed -e 's/"station": "Dorf"/"station": "Sattel"/' -e 's/"16:15"/"14:00"/' \
   -e 's/"delay_minutes": 5/"delay_minutes": 600/' "$example" > high.json
