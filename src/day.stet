@@ -114,6 +114,9 @@ fn Day.perform(edit self, take task: Task) {
   claim never uses Lanes.join except [Day.join_queue]
   claim never uses Lanes.load except [Day.load_chair]
 
+  // No shift starts or ends but by change_shifts, which records it.
+  claim never uses Roster.change except [Day.change_shifts]
+
   match take task {
     :reach(skier, station) => @reach(skier, station)
     :load_chair(lift, number) => @load_chair(lift, number)
@@ -172,6 +175,10 @@ fn Day.join_queue(edit self, take group: Group, lift: LiftId) {
   // Nobody joins a lane at or after its closing time.
   proved require if @map.resort.lifts.get(Int(lift)) is some(its) { @agenda.now < its.closes }
 
+  // Nobody joins a singles lane that's shut.
+  claim (old @roster).is_singles_open(lift, old @agenda.now)
+    or @lanes[Int(lift)].size_of(:singles) == (old @lanes)[Int(lift)].size_of(:singles)
+
   guests = group.guests()
 
   // At the lift they can see both lanes for themselves, so this isn't delayed as the signs are.
@@ -229,6 +236,9 @@ fn Day.load_chair(edit self, id: LiftId, number: Size) {
   } else {
     Day.send_up never called
   }
+
+  // Each chair is loaded by the gate that's in force at its own lift.
+  claim before Lanes.load(_, gate, _) { gate == (old @roster).gate(id) }
 
   lift = @map.resort.lifts[id]
   edit lanes = @lanes[Int(id)]

@@ -51,6 +51,7 @@ pub fn Lanes.waiting(self) -> Int { @main.size + @singles.size }
 pub fn Lanes.join(edit self, take group: Group, preferred: Lane, singles_open: Bool) -> Lane {
   require group.is_whole_party()
   claim @waiting() == old @waiting() + old group.size()
+  claim singles_open or (result == :main and @singles.size == old @singles.size)
 
   if preferred == :singles and singles_open and group.party.agrees_to_singles {
     @singles.add(group)
