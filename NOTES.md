@@ -14,7 +14,7 @@ None.
 8. Whenever two plans strand different totals, a verdict that compares them says so.
 9. An attendant is never at two lifts at once, and a lift never has two attendants.
 10. A shift's gate is in force for exactly the time reported for it, and nobody joins a singles lane that's shut.
-11. Shifts have no effect on a plan that has none: each lift keeps its usual gate all day.
+11. A plan without shifts keeps its usual gates all day, and its day doesn't depend on any rule about shifts.
 
 ## Other rules
 **Guests**

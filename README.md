@@ -103,13 +103,17 @@ A plan's shifts may touch, but not overlap for one lift or one attendant. If the
 - Nobody joins a lane at or after its closing time.
 - When a chair is due, it's sent up if anyone is waiting, even after closing. From closing time on, it isn't sent if nobody is. That the next one then falls due is only tested.
 - On the singles lane's turn, if the main lane's first party fits in the seats that are left, at least that many skiers board from the main lane. Which chairs are its turn, and which skiers board, are only tested.
+- An attendant is never at two lifts at once, and a shift only starts at a lift that has no attendant on it.
+- A shift only starts at its own lift, from its `from` on and before its `until`, and never ends before its `until`.
+- Each chair is loaded by the gate of the shift that's on at its lift, or by the usual gate if none is.
+- Nobody joins a singles lane while the gate in force has none, or during overtime.
 - Nobody is sent down a run above their ability.
 - A party whose day ends away from home is counted as stranded, and never as home.
 - A party is only stranded if one of its skiers has no way home: no chain of lifts that they could join before closing and of runs within their ability, even at top speed and with no queues. [src/journey.stet](src/journey.stet) defines that.
 - The guests who are drawn for a day depend on the file and the seed, and not on the plan.
 - A verdict that's given two different stranded totals ends with a line about stranded guests. Adding up the totals, and the line's direction and figures, are only tested.
 
-**Where the proofs stop:** they cover the steps that put a party in a lane, load a chair, send a party down a run and end its day. They take the party, its home and its station as they're handed to those steps, and say nothing about the events that are then recorded, or the reports that are made from those. Nor do they show that a run or a lift starts where the party is, that a party picks a safe way home while it still has one, or that `compare` gives each plan the same seeds. All of that is tested.
+**Where the proofs stop:** they cover the steps that start or end a shift, put a party in a lane, load a chair, send a party down a run and end its day. They take the party, its home and its station, and each lift's shifts and usual gate, as they're handed to those steps, and say nothing about the events that are then recorded, or the reports that are made from those. Nor do they show that a run or a lift starts where the party is, that a party picks a safe way home while it still has one, that a shift starts and ends as soon as it may, or that `compare` gives each plan the same seeds. All of that is tested.
 
 **Enforced by the compiler:**
 - A skier can't be copied or dropped, and none is made once the day has begun. So each is held by exactly one queue, chair, run or station until their day ends.
@@ -117,16 +121,18 @@ A plan's shifts may touch, but not overlap for one lift or one attendant. If the
 
 **Checked on every run:** that no skier is left over at the end of the day, in a lane or anywhere else.
 
-**Only tested,** by independent audits that follow every event at 400 generated resorts:
+**Only tested,** by independent audits that follow every event at 400 generated resorts without shifts, and 400 with them:
 - Each guest becomes just one skier, a party moves on together, and every move starts where the last one ended and takes the right time. The recorded events keep the rules about seats, parties, ability and stranding too.
 - Everyone who joins a lane rides that lift, and its chairs keep to the timetable after closing.
-- Each chair takes just the parties that the plan's gate rules call for.
+- Each shift starts and ends in just the second that the rules call for, or is missed.
+- Each chair takes just the parties that the gate rules call for: a shift's for exactly the time reported for it, and otherwise the plan's usual ones.
 - The signs are measured and posted on time, and show the main lane's wait.
 - Each choice of lane, lift, run or way home is one that the rules in NOTES.md allow.
 
 **Also only tested:**
 - Nobody is stranded at 400 generated resorts that have no queues, and a margin that covers the slowest skier.
-- Every figure in the tables of `day`, which is worked out again from the events at 100 generated resorts.
+- Every figure in the tables of `day`, which is worked out again from the events at 100 generated resorts without shifts, and 100 with them.
+- Shifts that keep the usual gates give the same day as no shifts.
 - Reading the file, drawing the guests and their speeds, the rows of `moves`, and the figures, thresholds and verdicts of `compare`, mostly by examples.
 
 The guests' behavior is a model, and hasn't been fitted to a real resort's counts.
