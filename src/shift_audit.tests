@@ -49,6 +49,11 @@ pub fn audit_shifts(plan: Plan, log: [(Int, Event)]) {
   spans = spans_in(plan, log)
   expect spans == spans_by_the_rules(plan, singles_in(log))
 
+  // Shifts start and end before anything else in their second.
+  for at, (time, event) in log {
+    if at > 0 and event is :shift(_) { expect log[at - 1].0 < time or log[at - 1].1 is :shift(_) }
+  }
+
   // Whatever the rules say, nobody is at two lifts at once, and no lift has two attendants.
   for shift in plan.shifts {
     start = spans[shift.id].started else continue
