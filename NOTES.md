@@ -1,7 +1,7 @@
 # Notes
 
 ## Open questions
-None.
+- **May `riders_per_chair` split a party that fits the lift's seats?** Its ticket loads each chair only up to that number, but rule 2, which is from SPEC.md, forbids splitting five friends at a six-seater that's held to four. Rule 2 is kept, so unless they agreed to use the singles lane, they ride together and that chair goes over the number. A low number therefore holds a lift back less than it suggests. To make it strict, the owner would have to change rule 2.
 
 ## Rules that must always hold
 1. A chair never carries more skiers than it has seats.
@@ -15,6 +15,9 @@ None.
 9. An attendant is never at two lifts at once, and a lift never has two attendants.
 10. A shift's gate is in force for exactly the time reported for it, and nobody joins a singles lane that's shut.
 11. A plan without shifts keeps its usual gates all day, and its day doesn't depend on any rule about shifts.
+12. A chair never carries more than the `riders_per_chair` of the gate in force, except for one party, alone on it, that rule 2 keeps together.
+13. A seat that's kept free is counted as empty, and as wasted if someone was left waiting for it.
+14. A plan that doesn't use `riders_per_chair` may fill every seat, and its day doesn't depend on any rule about that key.
 
 ## Other rules
 **Guests**
@@ -34,11 +37,14 @@ None.
 - If the signs rule out every way home, a party chooses again as the fastest skier would, meeting no queues. It's stranded once even that skier couldn't get there on runs within the party's ability.
 - Signs show the main lane's wait, estimated from its length and the last 30 chairs. They show no wait until the first reading, which is taken at midnight.
 - A party that agreed takes the singles lane only if it's open and looks quicker for all of it, judging by both lanes as they are. Nobody changes lanes or gives up on a queue.
+- It judges the singles lane by the seats that the main lane left on each of the last 30 chairs, less those that were kept free on that chair. A chair that went over its limit left none. Before the first chair, parties and signs assume that every real seat is filled.
 
 **Lifts**
 - Guests may queue before a lift opens. Its first chair leaves as it opens.
 - At `closes`, a lift's lanes shut. It runs on, to the same timetable and by the gate in force, until both are empty, however long that takes. From closing time on, a chair leaves only if someone is waiting.
-- A party that's larger than a chair takes whole chairs at the front of the main lane, and the rest of it rides together on one more. That needs no agreement.
+- A chair's limit is its seats, or the `riders_per_chair` of the gate in force if that's less. Whether a party fits beside others, and how many singles board, go by the limit.
+- A party that's larger than the lift's seats fills chairs to their limit at the front of the main lane, and the rest of it rides together on one more. That needs no agreement.
+- A party that's over the limit but fits the seats is split in the same way if it agreed to use the singles lane, even at a lift that has none. Otherwise it waits until it's at the front and has an empty chair, and rides whole, with nobody else.
 - With `singles_first_every` at 10, the singles lane loads first on the 10th chair, the 20th and so on. If anyone boards from it, the main lane's first party takes the seats that are left, if all of it that's still waiting fits. The parties behind only board by `look_ahead`, so at 0 none does.
 
 **Shifts**
@@ -65,5 +71,6 @@ None.
 
 **The file**
 - An unknown key is refused.
+- `riders_per_chair` is a whole number from 1 to 4,000,000,000. Anything else, even `null`, is refused by a message that names the key.
 - A shift needs all five keys, a known lift and an `until` that's after its `from`. Two shifts of one plan may touch, but not overlap for one lift or one attendant. Attendants are told apart by the exact spelling of their names.
 - The clock ticks in seconds, so a lift has at most 3,600 chairs an hour. A ride or a run takes from 0.1 minutes to a day, and a count is at most 4,000,000,000.
