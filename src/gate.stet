@@ -1,4 +1,5 @@
 // The lanes in front of one lift, and the rules by which they're loaded onto chairs.
+import ./crowd { Party }
 import ./resort { Gate, Positive }
 import ./skier { Group }
 
@@ -14,7 +15,14 @@ type Line { groups: Deque<Group>, size: Size }
   // Only the party at the front can have begun to board.
   claim every at, group in @groups.items() { at == 0 or group.size() == group.party.size }
 
-pub type Chair { pub readonly seats: Positive, pub readonly riders: Size, groups: List<Group> }
+pub type Chair {
+  pub readonly seats: Positive,
+  // How many riders the gate loads it up to. The other seats are kept free.
+  pub readonly limit: Positive,
+  pub readonly riders: Size,
+  groups: List<Group>,
+}
+  claim @limit <= @seats
   claim @riders == @groups.sum(group => group.size())
   // A chair never exceeds its seats.
   claim @riders <= @seats
@@ -26,9 +34,7 @@ spec fn may_ride(group: Group, seats: Int) -> Bool {
 }
 
 spec fn Line.keeps_parties_whole(self, seats: Int) -> Bool {
-  every group in @groups.items() {
-    group.skiers.size == group.party.size or group.party.size > seats
-  }
+  every group in @groups.items() { may_ride(group, seats) }
 }
 
 spec fn Line.has_all_agreed(self) -> Bool {
@@ -65,25 +71,33 @@ pub fn Lanes.join(edit self, take group: Group, preferred: Lane, singles_open: B
 // Loads the lift's chair with this number, by the gate that's in force. The day's first is 0.
 pub fn Lanes.load(edit self, gate: Gate, number: Size) -> Chair {
   claim result.seats == @seats and @seats == old @seats
+  claim result.limit == min(gate.riders_per_chair, @seats)
   claim result.riders + @waiting() == old @waiting()
 
-  // No chair leaves empty while anyone waits, or with a free seat while the singles lane does.
+  // No chair leaves empty while anyone waits, or below its limit while the singles lane does.
   claim if old @waiting() > 0 { result.riders > 0 }
-  claim if @singles.size > 0 { result.riders == @seats }
+  claim if @singles.size > 0 { result.riders >= result.limit }
 
   // On the singles' turn, the main lane boards at least its first party's size, if that fits.
   claim if is_singles_turn(gate, number) and (old @main).size > 0 {
     first = (old @main).groups[0].size()
-    if old @singles.size + first <= @seats { @main.size <= old @main.size - first }
+    if old @singles.size + first <= result.limit { @main.size <= old @main.size - first }
   }
 
-  var chair = Chair { seats: @seats, riders: 0, groups: [] }
+  var chair = Chair {
+    seats: @seats,
+    limit: min(gate.riders_per_chair, @seats),
+    riders: 0,
+    groups: [],
+  }
+
   if is_singles_turn(gate, number) { chair.fill_from_singles(edit @singles) }
 
   // The first party has an empty chair, or the seats that the singles left if it fits in them. This
-  // only splits a party that's larger than the chair.
-  if @main.size > 0 and (chair.riders == 0 or @main.groups[0].size() <= chair.free_seats()) {
-    chair.seat(@main.take_front(@seats))
+  // only splits a party that's over the limit, and one that can't be split goes over it instead.
+  if @main.size > 0 and (chair.riders == 0 or @main.groups[0].size() <= chair.room()) {
+    most = if can_split(@main.groups[0].party, @seats) { chair.limit } else { @seats }
+    chair.seat(@main.take_front(most))
   }
 
   chair.call_forward(edit @main, gate.look_ahead)
@@ -103,14 +117,19 @@ fn is_singles_turn(gate: Gate, number: Size) -> Bool {
   gate.singles_first_every is some(period) and (number + 1) % period == 0
 }
 
-pub fn Chair.free_seats(self) -> Int { @seats - @riders }
+fn can_split(party: Party, seats: Positive) -> Bool {
+  party.size > seats or party.agrees_to_singles
+}
+
+// Returns how many more may board.
+fn Chair.room(self) -> Int { max(@limit - @riders, 0) }
 
 pub fn Chair.passengers(self) -> [Group] { @groups }
 
 pub fn Chair.unload(take self) -> List<Group> { take @groups }
 
 fn Chair.seat(edit self, take group: Group) {
-  proved require group.size() <= @free_seats() and may_ride(group, @seats)
+  proved require @riders + group.size() <= @seats and may_ride(group, @seats)
 
   @riders += group.size()
   @groups.push(group)
@@ -121,15 +140,11 @@ fn Chair.call_forward(edit self, edit line: Line, look_ahead: Int) {
   proved require line.keeps_parties_whole(@seats)
   claim line.keeps_parties_whole(@seats)
   claim @riders + line.size == old @riders + old line.size
-  claim @riders >= old @riders and @seats == old @seats
+  claim @riders >= old @riders and @seats == old @seats and @limit == old @limit
 
   var passed = 0
-  while passed < min(look_ahead, line.groups.size) and @free_seats() > 0 {
-    if line.groups[passed].size() <= @free_seats() {
-      @seat(line.remove(passed))
-    } else {
-      passed += 1
-    }
+  while passed < min(look_ahead, line.groups.size) and @room() > 0 {
+    if line.groups[passed].size() <= @room() { @seat(line.remove(passed)) } else { passed += 1 }
   }
 }
 
@@ -137,10 +152,10 @@ fn Chair.fill_from_singles(edit self, edit line: Line) {
   proved require line.has_all_agreed()
   claim line.has_all_agreed()
   claim @riders + line.size == old @riders + old line.size
-  claim @riders >= old @riders and @seats == old @seats
-  claim line.size == 0 or @riders == @seats
+  claim @riders >= old @riders and @seats == old @seats and @limit == old @limit
+  claim line.size == 0 or @riders >= @limit
 
-  while line.size > 0 and @free_seats() > 0 { @seat(line.take_front(@free_seats())) }
+  while line.size > 0 and @room() > 0 { @seat(line.take_front(@room())) }
 }
 
 fn Line.new() -> Line { Line { groups: Deque(), size: 0 } }

@@ -111,3 +111,40 @@ test "those in the singles lane still fill the seats that are left under a gate 
   _ = lanes.join(new_party(1, 2, true), :singles, true)
   expect load_all(lanes, Gate {}) == "aaab b"
 }
+
+const held_to_two = Gate { look_ahead: 3, singles_lane: true, riders_per_chair: 2 }
+
+test "both lanes and look_ahead only fill a chair to the gate's limit" {
+  expect chairs(held_to_two, [1, 2, 1, 1], [4]) == "ac bb de ee e"
+}
+
+test "the singles' turn only fills a chair to the gate's limit" {
+  gate = Gate { ..always_singles_first, riders_per_chair: 3 }
+  expect chairs(gate, [2], [4]) == "bbb baa"
+  expect chairs(gate, [3], [1]) == "b aaa"
+}
+
+test "a party that's larger than the seats is split by the limit, even once the rest would fit" {
+  expect chairs(Gate { riders_per_chair: 3 }, [8]) == "aaa aaa aa"
+  expect chairs(held_to_two, [5, 1]) == "aa aa ab"
+}
+
+test "a party that fits the seats but not the limit rides whole, in its turn and with nobody else" {
+  expect chairs(held_to_two, [1, 3, 1, 4], [1]) == "ac bbb dddd e"
+  expect chairs(Gate { ..held_to_two, singles_first_every: 1 }, [3], [1]) == "b aaa"
+}
+
+test "a party that agreed to be split is held to the limit in the main lane too" {
+  (riders_per_chair, expected) = each((2, "aa a"), (3, "aaa"))
+  var lanes = Lanes(4)
+  _ = lanes.join(new_party(0, 3, true), :main, false)
+  expect load_all(lanes, Gate { riders_per_chair }) == expected
+}
+
+test "the rest of a split party goes by the limit of the gate that takes over" {
+  (size, riders_per_chair, expected) = each((6, 4, "aaaa"), (6, 1, "a a a a"), (4, 4, "aa"))
+  var lanes = Lanes(4)
+  _ = lanes.join(new_party(0, size, true), :main, false)
+  first = letters(lanes.load(held_to_two, 0).unload())
+  expect (first, load_all(lanes, Gate { riders_per_chair })) == ("aa", expected)
+}

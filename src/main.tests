@@ -193,3 +193,27 @@ test "a usual singles lane needs no overtime, and a shift can follow closing" wi
 test "compare says what each plan's hours are worth" with scenarios {
   expect_output("compare --days 2", "shift-value.json", "shift-value.txt")
 }
+
+test "a six-seater that's held to four shows its empty and wasted seats" with scenarios {
+  expect_output("day", "limit-four-of-six.json", "limit-four-of-six.txt")
+}
+
+test "a party of eight takes three chairs that are held to three" with scenarios {
+  expect_output("day", "limit-eights.json", "limit-eights.txt")
+}
+
+test "a shift's limit only holds while it's on" with scenarios {
+  expect_output("day", "limit-shift.json", "limit-shift.txt")
+}
+
+test "a limit above a lift's seats changes nothing" with scenarios {
+  expect_output("day", "limit-above-seats.json", "limit-above-seats.txt")
+}
+
+test "check refuses a gate that would load nobody" with scenarios {
+  with_tool(() => {
+    write_file("zero.json", data_file("limit-zero.json"))
+    expect run_command("check zero.json")
+      == refusal("zero.json: plans[0].gate.riders_per_chair: must be 1 to 4000000000")
+  })
+}

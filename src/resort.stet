@@ -4,8 +4,10 @@ import json { Json }
 
 pub const seconds_per_hour = 3600
 
-pub type Count = Int where 0 <= it <= 4_000_000_000  // Small enough that totals can't overflow.
-pub type Positive = Int where 1 <= it <= 4_000_000_000
+const max_count = 4_000_000_000  // Small enough that totals can't overflow.
+
+pub type Count = Int where 0 <= it <= max_count
+pub type Positive = Int where 1 <= it <= max_count
 pub type Percent = Int where 0 <= it <= 100
 pub type Minutes = Int where 0 <= it <= 24 * 60
 
@@ -96,6 +98,8 @@ pub data Gate is Json {
   singles_lane: Bool = false,
   // The singles lane loads first on one chair in this many.
   singles_first_every: Positive? = none,
+  // Chairs are only loaded up to this. No lift has more seats than the default.
+  riders_per_chair: Positive = max_count,
 } where singles_lane or singles_first_every is none, "singles_first_every needs a singles_lane"
 
 // Returns when a chair passes the gate. They're numbered from 0, which passes as the lift opens.

@@ -86,6 +86,33 @@ fn staffed(shifts: [Text]) -> Text { "\"fill\", \"shifts\": [{shifts.join(", ")}
 
 fn shift_complaint(shifts: [Text]) -> Text { complaint(`"fill"`, staffed(shifts)) }
 
+// Returns the sample with this riders_per_chair in a plan's gate, a lift's or a shift's.
+fn limited(place: Str, value: Str) -> Text {
+  key = "\"riders_per_chair\": {value}"
+  shifts = staffed([shift_json("Alpha", "Back", "10:00", "11:00")])
+  valley_json.replace(`"fill"`, shifts).replace(place, key)
+}
+
+const gate_places: [(Str, Str)] = [
+  (`"look_ahead": 2`, "gate"),
+  (`"singles_lane": true`, "lifts.Back"),
+  (`"look_ahead": 1`, "shifts[0].gate"),
+]
+
+test "any gate may have riders_per_chair, from 1 to the largest count" {
+  (position, riders) = (each(0..3), each(1, 4_000_000_000))
+  plan = parsed(limited(gate_places[position].0, "{riders}")).plans[1]
+  gates = plan.gates.items + [plan.shifts[0].gate]
+  expect gates[position] == Gate { riders_per_chair: riders }
+}
+
+test "any other riders_per_chair is refused by name" {
+  (place, path) = each(gate_places)
+  value = each("0", "-1", "4000000001", "99999999999999999999", "2.5", `"4"`, "true", "null", "[4]")
+  expect parse(limited(place, value)) fails Invalid { message }
+    and message.starts_with("plans[1].{path}.riders_per_chair: ")
+}
+
 test "a plan's shifts are kept in the file's order" {
   late = shift_json("Alpha", "Back", "10:00", "10:30:05")
   early = shift_json("Bravo", "Front", "08:00", "11:00")
