@@ -248,7 +248,7 @@ fn Day.load_chair(edit self, id: LiftId, number: Size) {
 
   main_before = lanes.size_of(:main)
   chair = lanes.load(@roster.gate(id), number)
-  @forecasts[Int(id)].record(main_before, lanes.size_of(:main))
+  @forecasts[Int(id)].record(main_before, lanes.size_of(:main), chair.limit)
 
   // Overtime ends one second after the last of the singles boards.
   if lanes.size_of(:singles) == 0 and @roster.is_in_overtime(id, @agenda.now) {

@@ -6,27 +6,33 @@ const chairs_remembered = 30
 
 pub type Forecast { seats: Positive, chairs_per_hour: ChairsPerHour, recent: Deque<Load> }
 
-data Load { main_had_queue: Bool, main_riders: Int }
+// `spare_seats` are those that the singles lane could have had.
+data Load { main_had_queue: Bool, main_riders: Int, spare_seats: Int }
 
 pub fn Forecast.new(lift: Lift) -> Forecast {
   Forecast { seats: lift.seats, chairs_per_hour: lift.chairs_per_hour, recent: Deque() }
 }
 
-// Takes the number of skiers in the main lane before and after a chair was loaded.
-pub fn Forecast.record(edit self, main_before: Size, main_after: Size) {
-  @recent.push_back(Load { main_had_queue: main_before > 0, main_riders: main_before - main_after })
+// Takes the number of skiers in the main lane before and after a chair was loaded, and its limit.
+pub fn Forecast.record(edit self, main_before: Size, main_after: Size, limit: Positive) {
+  main_riders = main_before - main_after
+  spare_seats = max(limit - main_riders, 0)  // A party that can't be split may go over the limit.
+  @recent.push_back(Load { main_had_queue: main_before > 0, main_riders, spare_seats })
   if @recent.size > chairs_remembered { @recent.pop_front() }
 }
 
 // Returns the seconds that it would take to load this many skiers from a lane.
 pub fn Forecast.wait(self, lane: Lane, skiers: Int) -> Int {
-  var main_riders = 0
-  for load in @recent { main_riders += load.main_riders }
+  var main_riders = 0, spare_seats = 0
+  for load in @recent {
+    main_riders += load.main_riders
+    spare_seats += load.spare_seats
+  }
 
-  // The main lane moves as fast as it has been loading, and the singles lane gets the other seats.
+  // The main lane moves as fast as it has been loading, and the singles lane gets the spare seats.
   (chairs, seats) = match lane {
     :main => (@recent.count(load => load.main_had_queue), main_riders)
-    :singles => (@recent.size, @recent.size * @seats - main_riders)
+    :singles => (@recent.size, spare_seats)
   }
 
   // With nothing to go by, assume full chairs. If a lane got no seat, assume that one is due.

@@ -1,9 +1,9 @@
 import ./samples { valley }
 
 // The lift has a chair of four seats each minute. Each load is how many boarded from the main lane.
-fn after(loads: [Size]) -> Forecast {
+fn after(loads: [Size], limit: Positive = 4) -> Forecast {
   var forecast = Forecast(valley().lifts[0])
-  for riders in loads { forecast.record(riders, 0) }
+  for riders in loads { forecast.record(riders, 0, limit) }
   forecast
 }
 
@@ -13,6 +13,17 @@ test "before the first chair, the forecast assumes full ones" {
 
 test "the main lane moves at its recent rate, and the singles lane gets the rest" {
   expect after([2, 4]).wait(:main, 12) == 240 and after([2, 4]).wait(:singles, 12) == 720
+}
+
+test "seats that were kept free don't count for the singles lane, or change the signs" {
+  forecast = after([2, 2], limit: 3)
+  expect forecast.wait(:singles, 12) == 720 and forecast.wait(:main, 12) == 360
+}
+
+test "each chair counts by its own limit, and one that went over it left no seat" {
+  var forecast = after([4, 1], limit: 2)
+  forecast.record(1, 0, 4)
+  expect forecast.wait(:singles, 12) == 540
 }
 
 test "chairs that nobody waited for don't make the main lane look slow" {

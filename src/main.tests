@@ -198,6 +198,14 @@ test "a six-seater that's held to four shows its empty and wasted seats" with sc
   expect_output("day", "limit-four-of-six.json", "limit-four-of-six.txt")
 }
 
+test "singles judge their lane without the seats that were kept free" with scenarios {
+  expect_output("day", "limit-which-lane.json", "limit-which-lane.txt")
+}
+
+test "the singles' turn keeps to the limit" with scenarios {
+  expect_output("day", "limit-singles-turn.json", "limit-singles-turn.txt")
+}
+
 test "a party of eight takes three chairs that are held to three" with scenarios {
   expect_output("day", "limit-eights.json", "limit-eights.txt")
 }
