@@ -3,7 +3,7 @@
 import ./crowd { Crowd, Guest, Party }
 import ./events { Departure, Event, Place }
 import ./resort { Plan, Resort, StationId }
-import ./shift_audit { Span, admits_singles, spans_in }
+import ./shift_audit { Span, admits_singles, gate_at, spans_in }
 
 data Sighting { place: Place, since: Int }
 
@@ -105,10 +105,16 @@ fn Audit.see_chair(edit self, time: Int, departure: Departure) {
   expect departure.left_waiting
     == @sightings.count(seen => seen?.place is some(:queue(id, _)) and id == departure.lift)
 
+  limit = gate_at(@plan, @spans, departure.lift, time).riders_per_chair
   for rider in @boarding {
     party = @crowd.parties[rider.party]
     is_split = @boarding.count(other => other.party == party.id) < party.size
     expect not is_split or party.size > lift.seats or party.agrees_to_singles
+
+    // A chair only goes over its gate's limit for one whole party that may not be split.
+    if departure.riders > limit {
+      expect not is_split and party.size == departure.riders and not party.agrees_to_singles
+    }
   }
 
   @boarding.clear()

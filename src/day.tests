@@ -3,8 +3,8 @@ import ./choice_audit { audit_choices }
 import ./queue_audit { audit_queues }
 import ./resort { Abilities, Gate, Lift, Resort, Shift, SizeShare, Station, Stay, Wave }
 import ./samples { at, random_resort, random_resort_without_queues, random_staffed_resort }
-import ./samples { short_cut, valley }
-import ./shift_audit { audit_shifts, spans_in }
+import ./samples { random_limited_resort, short_cut, valley }
+import ./shift_audit { audit_shifts, gate_at, spans_in }
 
 // Everyone is in a party of the same size, arrives at the same time and skis at the map's speed.
 fn uniform(guests: u16, party_size: u8, arrives: Int, ability: Abilities) -> Resort {
@@ -165,6 +165,43 @@ test "shifts that keep the usual gates give the same day as no shifts" (seed: u3
   shifts = sample.plans[0].shifts.map(shift => Shift { ..shift, gate: plain.gates[shift.lift] })
   (_, log) = recorded(sample, Plan { ..plain, shifts }, seed)
   expect log.filter(((_, event)) => event is not :shift(_)) == recorded(sample, plain, seed).1
+}
+
+test "every rule holds all day while gates keep seats free" {
+  set_time_limit(120s)
+  var held_back = 0, over_limit = 0
+  for seed in 0..400 {
+    sample = random_limited_resort(seed)
+    plan = sample.plans[0]
+    (drawn, log) = recorded(sample, plan, seed)
+    audit(sample, plan, drawn, log)
+    audit_queues(sample, plan, drawn, log)
+    audit_choices(sample, drawn, log)
+    audit_shifts(plan, log)
+
+    spans = spans_in(plan, log)
+    for (time, event) in log {
+      :chair_left(chair) = event else continue
+      limit = gate_at(plan, spans, chair.lift, time).riders_per_chair
+      if chair.riders > limit { over_limit += 1 }
+      if chair.riders == limit
+          and limit < sample.lifts[chair.lift].seats
+          and chair.left_waiting > 0 {
+        held_back += 1
+      }
+    }
+  }
+
+  // The audit would show little if these never happened.
+  expect held_back > 1000 and over_limit > 100
+}
+
+test "a limit at or above each lift's seats gives the same day as none" (seed: u32, extra: u8) {
+  sample = random_staffed_resort(seed)
+  var plan = copy sample.plans[0]
+  for id: LiftId, lift in sample.lifts { plan.gates[id].riders_per_chair = lift.seats + extra % 3 }
+  for edit shift in plan.shifts { shift.gate.riders_per_chair = sample.lifts[shift.lift].seats }
+  expect recorded(sample, plan, seed) == recorded(sample, sample.plans[0], seed)
 }
 
 // Lists each guest's speed on each descent of the Road, which is the only run for a beginner.

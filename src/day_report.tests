@@ -4,7 +4,7 @@ import ./day { simulate_day }
 import ./events { Departure, Event, Place }
 import ./piste_map { PisteMap }
 import ./resort { Lift }
-import ./samples { random_resort, random_staffed_resort }
+import ./samples { random_limited_resort, random_resort, random_staffed_resort }
 import ./shift_audit { spans_in }
 import ./tally { tally_day }
 
@@ -145,11 +145,18 @@ fn printed_rows(report: Str) -> List<Text> {
   rows
 }
 
+type Sample = plain | staffed | limited
+
 test "every figure in the report follows from the day's events" {
   set_time_limit(120s)
-  is_staffed = each(false, true)
+  kind = each(Sample.all)
   for seed in 0..100 {
-    sample = if is_staffed { random_staffed_resort(seed) } else { random_resort(seed) }
+    sample = match kind {
+      :plain => random_resort(seed)
+      :staffed => random_staffed_resort(seed)
+      :limited => random_limited_resort(seed)
+    }
+
     tally = tally_day(PisteMap(sample), sample.plans[0], seed)
     report = day_report(sample, sample.plans[0], u64(seed), tally)
     expect printed_rows(report) == expected_rows(sample, seed)

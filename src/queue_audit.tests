@@ -17,7 +17,7 @@ type Queue {
   posted: List<Reading> = [],
 }
 
-data PastChair { main_had_queue: Bool, main_riders: Int }
+data PastChair { main_had_queue: Bool, main_riders: Int, kept_free: Int }
 data Reading { time: Int, wait: Int }
 
 pub fn audit_queues(resort: Resort, plan: Plan, crowd: Crowd, log: [(Int, Event)]) {
@@ -31,7 +31,7 @@ pub fn audit_queues(resort: Resort, plan: Plan, crowd: Crowd, log: [(Int, Event)
         }
         :moved(guest, :chair(at)) if at == id => queue.boarding.push(guest.party)
         :chair_left(departure) if departure.lift == id => {
-          queue.see_chair(time, gate_at(plan, spans, id, time))
+          queue.see_chair(time, gate_at(plan, spans, id, time), crowd.parties)
         }
         :queue_measured(at) if at == id => {
           queue.measured.push(Reading { time, wait: queue.main_wait() })
@@ -61,26 +61,37 @@ fn Queue.join(edit self, party: Party, lane: Lane, singles_open: Bool) {
   line.push(party.id)
 }
 
-fn Queue.see_chair(edit self, time: Int, gate: Gate) {
+fn Queue.see_chair(edit self, time: Int, gate: Gate, parties: [Party]) {
   expect time < @lift.closes or not (@main + @singles).is_empty()
 
   in_main = @main.size
-  due = @load_by_the_rules(gate, @chairs.size + 1)
-  @chairs.push(PastChair { main_had_queue: in_main > 0, main_riders: in_main - @main.size })
+  due = @load_by_the_rules(gate, @chairs.size + 1, parties)
+  kept_free = max(@lift.seats - max(Int(gate.riders_per_chair), due.size), 0)
+  @chairs.push(PastChair {
+    main_had_queue: in_main > 0,
+    main_riders: in_main - @main.size,
+    kept_free,
+  })
+
   expect @boarding.sorted() == due.sorted()
   @boarding.clear()
 }
 
 // The day's first chair is number 1.
-fn Queue.load_by_the_rules(edit self, gate: Gate, number: Int) -> List<Size> {
+fn Queue.load_by_the_rules(edit self, gate: Gate, number: Int, parties: [Party]) -> List<Size> {
+  limit: Int = min(@lift.seats, gate.riders_per_chair)
   var riders = List<Size>()
-  if gate.singles_first_every is some(period) and number % period == 0 { @add_singles(edit riders) }
+  if gate.singles_first_every is some(period) and number % period == 0 {
+    @add_singles(edit riders, limit)
+  }
 
   var left = List<Size>(), passed_over = 0
   for place, party in @main.chunks_by(id => id) {
-    fits = riders.size + party.size <= @lift.seats
+    fits = riders.size + party.size <= limit
+    whole = parties[party[0]]
+    stays_together = whole.size <= @lift.seats and not whole.agrees_to_singles
     boarders = if riders.is_empty() {
-      min(party.size, Int(@lift.seats))
+      if stays_together { party.size } else { min(party.size, limit) }
     } else if fits and (place == 0 or passed_over < gate.look_ahead) {
       party.size
     } else {
@@ -93,12 +104,12 @@ fn Queue.load_by_the_rules(edit self, gate: Gate, number: Int) -> List<Size> {
   }
 
   @main = left
-  @add_singles(edit riders)
+  @add_singles(edit riders, limit)
   riders
 }
 
-fn Queue.add_singles(edit self, edit riders: List<Size>) {
-  while riders.size < @lift.seats and not @singles.is_empty() { riders.push(@singles.remove(0)) }
+fn Queue.add_singles(edit self, edit riders: List<Size>, limit: Int) {
+  while riders.size < limit and not @singles.is_empty() { riders.push(@singles.remove(0)) }
 }
 
 fn Queue.main_wait(self) -> Int {
@@ -107,7 +118,8 @@ fn Queue.main_wait(self) -> Int {
 }
 
 fn Queue.singles_wait(self, party_size: Int) -> Int {
-  spare_seats = @chairs.last_items(30).map(chair => @lift.seats - chair.main_riders)
+  spare_seats =
+    @chairs.last_items(30).map(chair => @lift.seats - chair.kept_free - chair.main_riders)
   @seconds_to_load(@singles.size + party_size, spare_seats)
 }
 

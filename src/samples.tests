@@ -123,6 +123,23 @@ pub fn random_staffed_resort(seed: Int) -> Resort {
   made
 }
 
+// Makes a staffed resort where most gates have a riders_per_chair, which is usually below the
+// seats.
+pub fn random_limited_resort(seed: Int) -> Resort {
+  var rng = random.stream(seed, 2), made = random_staffed_resort(seed)
+  for id: LiftId, lift in made.lifts {
+    if rng.chance(0.7) {
+      made.plans[0].gates[id].riders_per_chair = rng.between(1, lift.seats + 1)
+    }
+  }
+
+  for edit shift in made.plans[0].shifts {
+    if rng.chance(0.7) { shift.gate.riders_per_chair = rng.between(1, 4) }
+  }
+
+  made
+}
+
 // Makes a resort with many ways home from its peak, whose lifts close at different times. Each
 // chair takes all who are waiting, so only a slow descent can make a party much later than it
 // planned. At 70% of the map's speed a run takes under 10 minutes more, and the margin covers four
