@@ -22,10 +22,14 @@ pub type Chair {
   pub readonly riders: Size,
   groups: List<Group>,
 }
-  claim @limit <= @seats
+  claim @limit <= @seats and @groups.size <= @riders
   claim @riders == @groups.sum(group => group.size())
   // A chair never exceeds its seats.
   claim @riders <= @seats
+  // It only goes over its limit for one whole party that didn't agree to be split.
+  claim if @riders > @limit {
+    @groups.size == 1 and @groups[0].is_whole_party() and not @groups[0].party.agrees_to_singles
+  }
   // A party that fits on one chair is split only if it agreed to use the singles lane.
   claim every group in @groups { may_ride(group, @seats) }
 
@@ -35,6 +39,12 @@ spec fn may_ride(group: Group, seats: Int) -> Bool {
 
 spec fn Line.keeps_parties_whole(self, seats: Int) -> Bool {
   every group in @groups.items() { may_ride(group, seats) }
+}
+
+spec fn Line.only_splits_above(self, size: Int) -> Bool {
+  every group in @groups.items() {
+    group.skiers.size == group.party.size or group.party.size > size
+  }
 }
 
 spec fn Line.has_all_agreed(self) -> Bool {
@@ -77,6 +87,11 @@ pub fn Lanes.load(edit self, gate: Gate, number: Size) -> Chair {
   // No chair leaves empty while anyone waits, or below its limit while the singles lane does.
   claim if old @waiting() > 0 { result.riders > 0 }
   claim if @singles.size > 0 { result.riders >= result.limit }
+
+  // Unless seats are kept free, the main lane splits no party that fits, even one that agreed.
+  claim if gate.riders_per_chair >= @seats and (old @main).only_splits_above(@seats) {
+    @main.only_splits_above(@seats)
+  }
 
   // On the singles' turn, the main lane boards at least its first party's size, if that fits.
   claim if is_singles_turn(gate, number) and (old @main).size > 0 {
@@ -129,7 +144,9 @@ pub fn Chair.passengers(self) -> [Group] { @groups }
 pub fn Chair.unload(take self) -> List<Group> { take @groups }
 
 fn Chair.seat(edit self, take group: Group) {
-  proved require @riders + group.size() <= @seats and may_ride(group, @seats)
+  proved require 1 <= group.size() <= @seats - @riders and may_ride(group, @seats)
+  proved require @riders + group.size() <= @limit
+    or (@groups.is_empty() and group.is_whole_party() and not group.party.agrees_to_singles)
 
   @riders += group.size()
   @groups.push(group)
@@ -139,6 +156,7 @@ fn Chair.seat(edit self, take group: Group) {
 fn Chair.call_forward(edit self, edit line: Line, look_ahead: Int) {
   proved require line.keeps_parties_whole(@seats)
   claim line.keeps_parties_whole(@seats)
+  claim if (old line).only_splits_above(@seats) { line.only_splits_above(@seats) }
   claim @riders + line.size == old @riders + old line.size
   claim @riders >= old @riders and @seats == old @seats and @limit == old @limit
 
