@@ -84,6 +84,9 @@ It's JSON, so start from a copy of [examples/alp-sura.json](examples/alp-sura.js
 | `look_ahead` | 0 | At 0, parties in the main lane don't share a chair with each other. At 1, the parties behind join the first until one doesn't fit. At 4, an attendant calls forward those that fit, until four have been passed over. |
 | `singles_lane` | false | A second lane fills the seats that are left. |
 | `singles_first_every` | never | The singles lane loads first on one chair in this many. The main lane's first party takes the seats that are left, if it fits. |
+| `riders_per_chair` | every seat | Each chair is loaded up to this many riders, from both lanes. The seats that are kept free count as empty, and as wasted if someone is left waiting. At or above a lift's `seats`, it changes nothing. |
+
+**A chair can go over `riders_per_chair`.** A party that fits the lift's seats is never split unless it agreed to use the singles lane. So at a six-seater that's held to four, five friends who didn't agree ride together, with nobody else. A party of eight doesn't fit anyway, and goes up as four and four.
 
 A shift puts an attendant at a lift, and its gate replaces the whole of that lift's usual gate while it's on. It needs all five keys:
 
@@ -99,10 +102,11 @@ A plan's shifts may touch, but not overlap for one lift or one attendant. If the
 **Proved:**
 - No chair is sent up with more skiers than its own lift has seats.
 - A party that fits on one of that lift's chairs is split only if it agreed to use the singles lane.
-- Loading a chair loses nobody from the count. No chair is loaded empty while anyone waits, or with a free seat while the singles lane waits.
+- No chair is loaded with more than its gate's `riders_per_chair`, unless it holds just one whole party that didn't agree to use the singles lane.
+- Loading a chair loses nobody from the count. No chair is loaded empty while anyone waits. While the singles lane waits, none is loaded with a free seat, other than those that its gate keeps free.
 - Nobody joins a lane at or after its closing time.
 - When a chair is due, it's sent up if anyone is waiting, even after closing. From closing time on, it isn't sent if nobody is. That the next one then falls due is only tested.
-- On the singles lane's turn, if the main lane's first party fits in the seats that are left, at least that many skiers board from the main lane. Which chairs are its turn, and which skiers board, are only tested.
+- On the singles lane's turn, if the main lane's first party fits in the seats that are left and aren't kept free, at least that many skiers board from the main lane. Which chairs are its turn, and which skiers board, are only tested.
 - An attendant is never at two lifts at once, and a shift only starts at a lift that has no attendant on it.
 - A shift only starts at its own lift, from its `from` on and before its `until`, and never ends before its `until`.
 - Each chair is loaded by the gate of the shift that's on at its lift, or by the usual gate if none is.
@@ -121,7 +125,7 @@ A plan's shifts may touch, but not overlap for one lift or one attendant. If the
 
 **Checked on every run:** that no skier is left over at the end of the day, in a lane or anywhere else.
 
-**Only tested,** by independent audits that follow every event at 400 generated resorts without shifts, and 400 with them:
+**Only tested,** by independent audits that follow every event at 400 generated resorts without shifts, 400 with them, and 400 with both shifts and `riders_per_chair`:
 - Each guest becomes just one skier, a party moves on together, and every move starts where the last one ended and takes the right time. The recorded events keep the rules about seats, parties, ability and stranding too.
 - Everyone who joins a lane rides that lift, and its chairs keep to the timetable after closing.
 - Each shift starts and ends in just the second that the rules call for, or is missed.
@@ -131,8 +135,8 @@ A plan's shifts may touch, but not overlap for one lift or one attendant. If the
 
 **Also only tested:**
 - Nobody is stranded at 400 generated resorts that have no queues, and a margin that covers the slowest skier.
-- Every figure in the tables of `day`, which is worked out again from the events at 100 generated resorts without shifts, and 100 with them.
-- Shifts that keep the usual gates give the same day as no shifts.
+- Every figure in the tables of `day`, which is worked out again from the events at 100 generated resorts of each of those three kinds. That includes counting the seats that were kept free as empty or wasted.
+- Shifts that keep the usual gates give the same day as no shifts, and a `riders_per_chair` at or above the seats gives the same day as none.
 - Reading the file, drawing the guests and their speeds, the rows of `moves`, and the figures, thresholds and verdicts of `compare`, mostly by examples.
 
 The guests' behavior is a model, and hasn't been fitted to a real resort's counts.
