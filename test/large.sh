@@ -33,6 +33,10 @@ awk 'BEGIN {
 
 "$PROGRAM" compare large.json --days 2 | grep -F 'singles: Fills chairs.'
 
+# Every chair is held to one rider, which makes for the longest queues.
+sed 's/"singles_lane": true/&, "look_ahead": 4, "riders_per_chair": 1/' large.json > held.json
+"$PROGRAM" day held.json --plan singles | grep -F '50,000 guests'
+
 # Each of 60 attendants is due at the next lift every minute, all day.
 sed 's/{"name": "singles".*//' large.json > staffed.json
 awk 'BEGIN {
@@ -75,3 +79,8 @@ cat > extreme.json <<'END'
 END
 
 "$PROGRAM" day extreme.json --seed 18446744073709551615 | grep -F '2,000 guests'
+
+for riders in 1 4000000000; do
+  sed "s/\"singles_lane\": true/&, \"riders_per_chair\": $riders/" extreme.json > held.json
+  "$PROGRAM" day held.json | grep -F '2,000 guests'
+done
