@@ -99,25 +99,36 @@ A plan's shifts may touch, but not overlap for one lift or one attendant. If the
 [NOTES.md](NOTES.md) has the finer rules, such as what happens at closing time.
 
 ## What's proved, and what's tested
-**Proved:**
-- No chair is sent up with more skiers than its own lift has seats.
+**Proved about chairs and lanes:**
+- No chair is sent up with more skiers than its lift has seats.
 - A party that fits on one of that lift's chairs is split only if it agreed to use the singles lane.
 - No chair is loaded with more than its gate's `riders_per_chair`, unless it holds just one whole party that didn't agree to use the singles lane.
-- Loading a chair loses nobody from the count. No chair is loaded empty while anyone waits. While the singles lane waits, none is loaded with a free seat, other than those that its gate keeps free.
+- As many skiers board a chair as leave its lanes, and at least one boards if anyone is waiting.
+- If anyone is left in the singles lane, the chair is full, apart from the seats that its gate keeps free.
+- When the singles lane loads first, and the main lane's first party fits in the room that's left, at least that many skiers board from the main lane. Which chairs the singles lane loads first is only tested.
 - Nobody joins a lane at or after its closing time.
-- When a chair is due, it's sent up if anyone is waiting, even after closing. From closing time on, it isn't sent if nobody is. That the next one then falls due is only tested.
-- On the singles lane's turn, if the main lane's first party fits in the seats that are left and aren't kept free, at least that many skiers board from the main lane. Which chairs are its turn, and which skiers board, are only tested.
-- An attendant is never at two lifts at once, and a shift only starts at a lift that has no attendant on it.
-- A shift only starts at its own lift, from its `from` on and before its `until`, and never ends before its `until`.
-- Each chair is loaded by the gate of the shift that's on at its lift, or by the usual gate if none is.
-- Nobody joins a singles lane while the gate in force has none, or during overtime.
-- Nobody is sent down a run above their ability.
-- A party whose day ends away from home is counted as stranded, and never as home.
-- A party is only stranded if one of its skiers has no way home: no chain of lifts that they could join before closing and of runs within their ability, even at top speed and with no queues. [src/journey.stet](src/journey.stet) defines that.
-- The guests who are drawn for a day depend on the file and the seed, and not on the plan.
-- A verdict that's given two different stranded totals ends with a line about stranded guests. Adding up the totals, and the line's direction and figures, are only tested.
+- A chair that's due is always sent up before closing. From closing time on, it's sent if anyone is waiting, and otherwise isn't. That chairs keep falling due until the lanes are empty is only tested.
 
-**Where the proofs stop:** they cover the steps that start or end a shift, put a party in a lane, load a chair, send a party down a run and end its day. They take the party, its home and its station, and each lift's shifts and usual gate, as they're handed to those steps, and say nothing about the events that are then recorded, or the reports that are made from those. Nor do they show that a run or a lift starts where the party is, that a party picks a safe way home while it still has one, that a shift starts and ends as soon as it may, or that `compare` gives each plan the same seeds. All of that is tested.
+**Proved about shifts:**
+- An attendant is never at two lifts at once, and a shift only starts at a lift that has no attendant. Two spellings of a name count as two attendants.
+- A shift only starts at its own lift and within its planned hours, and never ends early.
+- The gate in force for each chair is that of the shift that's on at its lift, or the usual gate if none is. Just who boards under that gate, as by `look_ahead`, is only tested.
+- Nobody joins a singles lane while the gate in force has none, or during overtime.
+
+**Proved about guests:**
+- Nobody is sent down a run above their ability.
+- A party whose day ends away from home ends it as stranded, and never as home.
+- A party is only stranded if one of its skiers has no way home from where it then stands: no chain of lifts that they could join before closing and of runs within their ability, even at top speed and with no queues. [src/journey.stet](src/journey.stet) defines that.
+- The guests who are drawn for a day depend on the file and the seed, and not on which plan is tried. That the day is then run with just those guests is only tested.
+- If a verdict is handed different stranded totals for its two plans, it ends with a line about stranded guests. The totals themselves, and whether the line says more or fewer, are only tested.
+
+**Where the proofs stop.** Each covers one step, such as loading a chair or starting a shift. These are only tested:
+- That each step is handed the right party, home and station, and each lift the shifts and usual gate that the file gives it.
+- That a run or a lift starts where the party is, and that a party picks a safe way home while it still has one.
+- That a shift starts and ends as soon as it may.
+- That `compare` gives each plan the same seeds.
+- The record of what happened, and every figure in the reports, including the count of stranded guests.
+- What a verdict says about chairs and queues. "Fills chairs" goes by the number of riders, and can contradict the "Filled" column, as [REVIEWS.md](REVIEWS.md) shows.
 
 **Enforced by the compiler:**
 - A skier can't be copied or dropped, and none is made once the day has begun. So each is held by exactly one queue, chair, run or station until their day ends.
