@@ -39,3 +39,33 @@ These follow README.md or NOTES.md, but could mislead a manager. Each was seen a
 - 2,000 random resorts with shifts, limits and downhill lifts. A separate script replayed `moves` and checked who boarded each chair, seats, abilities, each guest's chain of places, shut lanes, attendants' overlaps, that no stranded party had a way home, and `day`'s counts of chairs, riders, empty seats and stranded guests.
 - Files that are empty, cut short, doubled, deeply nested, not UTF-8, or have a byte order mark or CR LF; a link, a pipe and a folder; repeated and misspelled keys; odd names and times; 14 values for `riders_per_chair`; and bad options.
 - Size. 50,000 guests at 60 lifts take 1 to 2 seconds for `day` or `moves`, and 12 seconds and 270 MB to compare two plans on ten days. 50,000 in one lane with the largest `look_ahead` take under a second, and 1,000 days of the example 17 seconds. Crowds near the file's limit of four billion weren't tried.
+
+## 2027-01-07, second review, at 35857da
+This one looked mostly at where guests choose to go, and at the reported waits. One new bug was found. The program wasn't changed, so the bug above is still open too.
+
+### Bug: guests ride laps on a downhill lift, which is only for getting home
+**Input.** Add this to the end of `lifts` in examples/alp-sura.json, and run `moves` and `day`:
+
+    { "name": "Horn down", "from": "Horn", "to": "Sattel", "seats": 4,
+      "chairs_per_hour": 240, "minutes": 6.5, "opens": "09:00", "closes": "16:00" }
+
+**What it did.** Guest 921, a blue skier, goes up Hornlift and back by "Horn down" five times in a row from 09:14 to 10:27, without skiing, and doesn't go home until 15:57. Of that lift's 1,518 rides, 1,374 are by guests who later go up again. All count as rides, so blue skiers go from the fewest rides per guest (9.2) to the most (11.2), though they have no new run. Hornlift's mean wait rises from 10.5 to 12.6 minutes. Nothing warns of it.
+
+**The right answer** has guests on "Horn down" only on their way home. NOTES.md says, "A lift that goes downhill is only used to get home."
+
+**A worse case** is a valley lift that runs both ways. In the example, keep only Dorfbahn, the red Talabfahrt, the plan `today` and a tenth of each wave. Blue skiers rightly get no ride. Add a copy of Dorfbahn that goes from Mittelalp to Dorf, and they average 43.1 rides, with no run that they can ski. The mean for all guests goes from 10.8 to 30.0.
+
+### For the owner to decide
+These break no written rule, but could mislead a manager. Each was seen at the example resort, from seed 1.
+
+1. **Should `compare` say when a plan shortens the queues by sending guests home?** Triple each wave, and compare the gate `{ "singles_lane": true, "look_ahead": 4 }` with the same gate plus `"singles_first_every": 1`. The second "Leaves chairs emptier. Shortens the queues", at all four lifts. Only `day` shows that 916 of its 7,500 guests leave with no ride, against none under the first.
+2. **Should small waves make up parties that the file doesn't list?** Set `party_sizes` to fours only and `singles_percent` to 0, with 2,500 guests from 08:15 to 11:00. As one wave, the plan `singles` changes nothing. As 100 waves of 25, it "Fills chairs. Shortens the queues", and "Filled" goes from 61% to 68%. Each wave ends with one guest alone, who always agrees to the singles lane. A manager who enters turnstile counts by the minute would meet this.
+3. **Should a level link be ridden for fun?** A test says so, but README.md and NOTES.md don't. Add a station at Mittelalp's altitude with no runs, and a lift each way between them (8 seats, 300 chairs an hour, 4 minutes, 09:00 to 16:00). Guests shuttle to and fro for 10,962 rides, which takes rides per guest from 10.1 to 14.1 and the mean wait from 15.2 to 10.0 minutes.
+4. **Should the order of `lifts` decide where people ski?** With `whim_minutes` at 0 and a tenth of each wave, Seelift has 70 riders and Dorfbahn 2,897. With the list reversed, they have 1,893 and 397. The verdicts stayed the same, and with the full crowd no lift's riders moved by more than 13%.
+
+### What else was tried, with no fault found
+- 4,000 verdicts on queues, at 2,000 random resorts, some open until midnight. None went against its table of waits. A lift that nobody rode under one plan can be named for shorter or longer waits, where the table shows `-`.
+- At 150 of those resorts, a separate script worked out from `moves` both of `day`'s tables of waits, and `compare`'s waits, rides per guest and stranded guests over ten days.
+- The example's `compare` prints the same on one core as on four, and from `stet build` as from `stet release`.
+- Two lifts side by side, a 100-seat cable car, margins of 0 to 20 minutes, and the largest seed.
+- Size, in a release build. A `day` with 450 lifts, 1,350 runs and about 50,000 guests takes 7 seconds, and a million guests at the example take under a second.
