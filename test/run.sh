@@ -11,6 +11,18 @@ example=$(dirname "$0")/../examples/alp-sura.json
 diff first second
 grep -F 'attendants: Fills chairs. Shortens the queues.' first
 
+# A change that isn't meant to affect the example leaves its comparison and every move as they are.
+diff "$(dirname "$0")/data/alp-sura-compared.txt" first
+while read -r plan checksum; do
+  "$PROGRAM" moves "$example" --plan "$plan" | cksum | grep -Fx "$checksum"
+done <<'END'
+today 2094132516 5004727
+singles-at-sattel 2414610141 5873208
+singles 1984206890 7189955
+attendants 1765126999 8001218
+peak 1161119098 6839752
+END
+
 # Four attendants cover the lifts' opening hours, and two work four hours and a little overtime.
 grep -E '^attendants +28\.5 ' first
 grep -E '^peak +8\.1 ' first
