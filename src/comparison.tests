@@ -1,6 +1,8 @@
 import ./samples { parsed, random_staffed_resort, valley }
 
 const bottleneck: Str = embed "../test/data/bottleneck.json"
+const emptier: Str = embed "../test/data/emptier.json"
+const fuller: Str = embed "../test/data/fuller.json"
 
 // Pairs circle over a quad and then a double chair, which can't carry any more of them.
 test "filling the chairs below a bottleneck merely moves the queue" {
@@ -18,6 +20,14 @@ test "with no bottleneck above, the same rule fills chairs and shortens the queu
 test "a plan that changes nothing makes no difference" {
   report = compare(parsed(bottleneck.replace(`"look_ahead": 1`, `"look_ahead": 0`)), 1, 2)
   expect report.ends_with("Doesn't clearly fill chairs. Makes no clear difference to the queues.\n")
+}
+
+test "more riders on many more chairs leave them emptier" {
+  expect compare(parsed(emptier), 1, 2).contains("staffed: Leaves chairs emptier.")
+}
+
+test "the same riders on fewer chairs fill them" {
+  expect compare(parsed(fuller), 1, 2).contains("share: Fills chairs.")
 }
 
 // A day at the valley. `wait` is the mean in seconds at its first lift, and nobody uses the other.
