@@ -1,3 +1,4 @@
+import random { Rng }
 import ./samples { parsed, random_staffed_resort, valley }
 
 const bottleneck: Str = embed "../test/data/bottleneck.json"
@@ -129,6 +130,47 @@ test "every plan's figures are those of the same consecutive seeds" {
   ]
 
   expect row_of(compare(sample, 5, 3), plan.name) == figures.join(" ")
+}
+
+// Returns a day with any number of seats, of which this many in a thousand are filled.
+fn day_filled(per_thousand: Int, edit rng: Rng) -> Outcome {
+  thousands = rng.between(1, 50)
+  Outcome { ..day_with(thousands * per_thousand), empty_seats: thousands * (1000 - per_thousand) }
+}
+
+fn filled_cell(trial: Trial) -> Int {
+  cell = row_of(overview([trial]), trial.plan).words().list()[1]
+  cell.trim_suffix("%").to_int() else panic("{cell} isn't a percentage")
+}
+
+// The days differ in size, so the column may well go against every one of them.
+test "a verdict on chairs names a change just if both the days and the column show it" {
+  var rng = random.new(1), seen = Set<(Trend, Int)>()
+  for _ in 0..2000 {
+    shares = List.filled_by(rng.between(2, 12), _ => rng.between(100, 900))
+    usual = rng.between(-50, 50)
+    changes = shares.map(_ => usual + rng.between(-10, 10))
+    before = Trial { plan: "before", days: shares.map(share => day_filled(share, edit rng)) }
+    days = List.filled_by(shares.size, day => day_filled(shares[day] + changes[day], edit rng))
+    after = Trial { plan: "after", days }
+
+    columns = [before, after].map(trial => {
+      seats = trial.days.sum(day => day.riders + day.empty_seats)
+      100.0 * F64(trial.days.sum(day => day.riders)) / F64(seats)
+    })
+
+    points = columns[1] - columns[0]
+    daily = trend(changes.map(change => F64(change)))
+    text = verdicts(valley(), [before, after])
+    (says_fuller, says_emptier) = (text.contains("Fills chairs."), text.contains("chairs emptier."))
+    expect not says_fuller or filled_cell(after) > filled_cell(before)
+    expect not says_emptier or filled_cell(after) < filled_cell(before)
+    expect says_fuller == (daily == :rises and points >= 1.0)
+    expect says_emptier == (daily == :falls and points <= -1.0)
+    seen.add((daily, (filled_cell(after) - filled_cell(before)).sign()))
+  }
+
+  expect seen.size == 9  // The days and the column agreed and disagreed in every way.
 }
 
 fn stranded_cell(days: [Outcome]) -> Text {
