@@ -18,6 +18,7 @@
 12. A chair never carries more than the `riders_per_chair` of the gate in force, except for one party, alone on it, that rule 2 keeps together.
 13. A seat that's kept free is counted as empty, and as wasted if someone was left waiting for it.
 14. A plan that doesn't use `riders_per_chair` may fill every seat, and its day doesn't depend on any rule about that key.
+15. A verdict never says that chairs are fuller or emptier unless "Filled" shows it.
 
 ## Other rules
 **Guests**
@@ -62,7 +63,8 @@
 - A chair's wasted seats are its empty ones, up to the number of skiers that it left waiting.
 - `compare` shows 0.0 stranded only if nobody was on any of its days. A mean that would round to that is shown as `<0.1`.
 - `compare` uses consecutive seeds, so `day --seed` shows any one of its days.
-- A verdict names a change that passes a paired t-test over the days, at 99%. A wait also has to change by 10% and 15 seconds, and "fills chairs" takes 2% more riders.
+- A verdict names a change that passes a paired t-test over the days, at 99%. A wait also has to change by 10% and 15 seconds.
+- For chairs, that test is on each day's share of seats filled. The "Filled" column, before rounding, also has to move the same way by at least one percentage point.
 - The only other change that it names is in stranded guests. If the totals over all the days differ but fail the test, it ends with both, this plan's first, and says that it may be luck.
 - One day gives no verdict, so there only the "Stranded" column shows a difference.
 - A shift is late from `from` until it starts, and its overtime runs from `until` until it ends. A missed one is late by its whole length. Its riders are those who boarded from either lane while it was on.

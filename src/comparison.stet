@@ -23,6 +23,9 @@ data Outcome {
 
 data Waiting { seconds: Int, waits: Int }
 
+// The seats on the chairs that left, over one or more days.
+data Seats { filled: Int, all: Int }
+
 // One plan's outcome on each day.
 data Trial { plan: Text, days: List<Outcome> }
 
@@ -31,8 +34,7 @@ data Trial { plan: Text, days: List<Outcome> }
 data Threshold { share: F64 = 0.0, amount: F64 = 0.0 }
 
 const wait_threshold = Threshold { share: 0.1, amount: 15.0 }
-const riders_threshold = Threshold { share: 0.02 }
-const stranded_threshold = Threshold {}
+const no_threshold = Threshold {}
 
 // The days have consecutive seeds, so the day command can show any one of them in full. With no
 // clock or fresh random numbers to use, the same seed always gives the same report.
@@ -80,15 +82,14 @@ fn overview(trials: [Trial]) -> Text {
     ["Plan", "Filled", "Empty seats", "Wasted seats", "Wait", "Rides per guest", "Stranded"],
   ]
   for Trial { plan, days } in trials {
-    riders = days.sum(day => day.riders)
-    empty_seats = days.sum(day => day.empty_seats)
+    seats = seats_on(days)
     rows.push([
       plan,
-      percent(riders, riders + empty_seats),
-      rounded_mean(empty_seats, days.size),
+      percent(seats.filled, seats.all),
+      rounded_mean(seats.all - seats.filled, days.size),
       rounded_mean(days.sum(day => day.wasted_seats), days.size),
       mean_minutes(days.map(day => day.waiting)),
-      ratio(riders, days.sum(day => day.guests)),
+      ratio(seats.filled, days.sum(day => day.guests)),
       mean_stranded(days.sum(day => day.stranded), days.size),
     ])
   }
@@ -158,15 +159,27 @@ fn effects(resort: Resort, baseline: Trial, trial: Trial) -> Effects {
   }
 
   Effects {
-    riders: trend_of(baseline, trial, riders_threshold, day => F64(day.riders)),
+    filled: filled_trend(baseline, trial),
     wait: trend_of(baseline, trial, wait_threshold, day => day.waiting.mean()),
-    stranded: trend_of(baseline, trial, stranded_threshold, day => F64(day.stranded)),
+    stranded: trend_of(baseline, trial, no_threshold, day => F64(day.stranded)),
     stranded_in_all: Totals {
       plan: trial.days.sum(day => day.stranded),
       baseline: baseline.days.sum(day => day.stranded),
     },
     shorter,
     longer,
+  }
+}
+
+// A day with more chairs weighs more in the "Filled" column, so that can go against every day's own
+// share. A change only counts if they agree.
+fn filled_trend(baseline: Trial, trial: Trial) -> Trend {
+  daily = trend_of(baseline, trial, no_threshold, day => seats_on([day]).share_filled())
+  (before, after) = (seats_on(baseline.days), seats_on(trial.days))
+  match daily {
+    :rises if after.is_a_point_fuller_than(before) => :rises
+    :falls if before.is_a_point_fuller_than(after) => :falls
+    else => :unclear
   }
 }
 
@@ -179,6 +192,21 @@ fn trend_of(
   (before, after) = (baseline.days.map(figure), trial.days.map(figure))
   least = max(threshold.amount, threshold.share * before.sum() / F64(before.size))
   trend(List.filled_by(before.size, day => after[day] - before[day]), least)
+}
+
+fn seats_on(days: [Outcome]) -> Seats {
+  filled = days.sum(day => day.riders)
+  Seats { filled, all: filled + days.sum(day => day.empty_seats) }
+}
+
+// A resort with no lifts fills no seats.
+fn Seats.share_filled(self) -> F64 {
+  if @all == 0 { 0.0 } else { F64(@filled) / F64(@all) }
+}
+
+// This uses whole numbers, since floats can put exactly one percentage point just short of it.
+fn Seats.is_a_point_fuller_than(self, other: Seats) -> Bool {
+  100 * (i128(@filled) * other.all - i128(other.filled) * @all) >= i128(@all) * other.all
 }
 
 // A lift that nobody came to had no queue.

@@ -51,15 +51,19 @@ fn steady_change(before: Outcome, after: Outcome, days: Size = 3) -> Effects {
   effects(valley(), baseline, Trial { plan: "after", days: List.filled(days, after) })
 }
 
-test "filling chairs takes 2% more riders, and exactly 2% is enough" {
+fn day_of_seats(riders: Int, seats: Int = 10_000) -> Outcome {
+  Outcome { ..day_with(riders), empty_seats: seats - riders }
+}
+
+test "filling chairs takes one percentage point, and exactly one is enough to show in the column" {
   days = each(2, 3, 10)
-  for two_percent in 1..200 {
-    riders = 50 * two_percent
-    trends = [-two_percent, 1 - two_percent, two_percent - 1, two_percent].map(change => {
-      steady_change(day_with(riders), day_with(riders + change), days).riders
+  for riders in 100..=9900 by 25 {
+    trends = [-100, -99, 99, 100].map(change => {
+      steady_change(day_of_seats(riders), day_of_seats(riders + change), days).filled
     })
 
     expect (riders, trends) == (riders, [:falls, :unclear, :unclear, :rises])
+    expect filled_cell([day_of_seats(riders + 100)]) == filled_cell([day_of_seats(riders)]) + 1
   }
 }
 
@@ -98,10 +102,10 @@ test "a verdict says which way the stranded totals differ, whenever they do" (
 }
 
 test "each day is set beside the baseline's same day" {
-  baseline = Trial { plan: "before", days: [1000, 5000, 3000].map(riders => day_with(riders)) }
-  paired = Trial { plan: "after", days: [1100, 5100, 3100].map(riders => day_with(riders)) }
-  expect effects(valley(), baseline, paired).riders == :rises
-  expect effects(valley(), baseline, Trial { ..paired, days: paired.days.reversed() }).riders
+  baseline = Trial { plan: "before", days: [1000, 5000, 3000].map(riders => day_of_seats(riders)) }
+  paired = Trial { plan: "after", days: [1100, 5100, 3100].map(riders => day_of_seats(riders)) }
+  expect effects(valley(), baseline, paired).filled == :rises
+  expect effects(valley(), baseline, Trial { ..paired, days: paired.days.reversed() }).filled
     == :unclear
 }
 
@@ -135,11 +139,11 @@ test "every plan's figures are those of the same consecutive seeds" {
 // Returns a day with any number of seats, of which this many in a thousand are filled.
 fn day_filled(per_thousand: Int, edit rng: Rng) -> Outcome {
   thousands = rng.between(1, 50)
-  Outcome { ..day_with(thousands * per_thousand), empty_seats: thousands * (1000 - per_thousand) }
+  day_of_seats(thousands * per_thousand, thousands * 1000)
 }
 
-fn filled_cell(trial: Trial) -> Int {
-  cell = row_of(overview([trial]), trial.plan).words().list()[1]
+fn filled_cell(days: [Outcome]) -> Int {
+  cell = row_of(overview([Trial { plan: "mine", days }]), "mine").words().list()[1]
   cell.trim_suffix("%").to_int() else panic("{cell} isn't a percentage")
 }
 
@@ -163,11 +167,11 @@ test "a verdict on chairs names a change just if both the days and the column sh
     daily = trend(changes.map(change => F64(change)))
     text = verdicts(valley(), [before, after])
     (says_fuller, says_emptier) = (text.contains("Fills chairs."), text.contains("chairs emptier."))
-    expect not says_fuller or filled_cell(after) > filled_cell(before)
-    expect not says_emptier or filled_cell(after) < filled_cell(before)
+    expect not says_fuller or filled_cell(after.days) > filled_cell(before.days)
+    expect not says_emptier or filled_cell(after.days) < filled_cell(before.days)
     expect says_fuller == (daily == :rises and points >= 1.0)
     expect says_emptier == (daily == :falls and points <= -1.0)
-    seen.add((daily, (filled_cell(after) - filled_cell(before)).sign()))
+    seen.add((daily, (filled_cell(after.days) - filled_cell(before.days)).sign()))
   }
 
   expect seen.size == 9  // The days and the column agreed and disagreed in every way.

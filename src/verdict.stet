@@ -4,7 +4,7 @@ pub type Trend = falls | unclear | rises
 
 // How a plan differs from the baseline. The lists name the lifts whose mean wait clearly changed.
 pub data Effects {
-  riders: Trend,
+  filled: Trend,
   wait: Trend,
   stranded: Trend,
   stranded_in_all: Totals,
@@ -52,7 +52,7 @@ pub fn verdict(plan: Str, effects: Effects) -> Text {
 
   queues =
     queue_verdict(effects.wait, not effects.shorter.is_empty(), not effects.longer.is_empty())
-  var text = "{plan}: {seat_verdict(effects.riders)} {queues}\n"
+  var text = "{plan}: {seat_verdict(effects.filled)} {queues}\n"
   for (change, lifts) in [("Shorter", effects.shorter), ("Longer", effects.longer)] {
     if not lifts.is_empty() { text.add("  {change} waits at {lifts.join(", ")}\n") }
   }
@@ -74,7 +74,7 @@ fn stranded_warning(totals: Totals) -> Text {
   "  {change} guests were stranded ({figures}), but that may be luck\n"
 }
 
-table seat_verdict(riders: Trend) -> Str {
+table seat_verdict(filled: Trend) -> Str {
   :rises   => "Fills chairs."
   :unclear => "Doesn't clearly fill chairs."
   :falls   => "Leaves chairs emptier."

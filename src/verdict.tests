@@ -23,7 +23,7 @@ const nobody = Totals { plan: 0, baseline: 0 }
 
 test "a verdict says where the queues went" {
   moved = Effects {
-    riders: :rises,
+    filled: :rises,
     wait: :unclear,
     stranded: :unclear,
     stranded_in_all: nobody,
@@ -39,8 +39,8 @@ test "a verdict says where the queues went" {
   expect verdict("p", Effects { ..moved, stranded: :rises }).ends_with("More guests are stranded\n")
 }
 
-fn headline(riders: Trend, wait: Trend, shorter: List<Text>, longer: List<Text>) -> Text {
-  effects = Effects { riders, wait, stranded: :unclear, stranded_in_all: nobody, shorter, longer }
+fn headline(filled: Trend, wait: Trend, shorter: List<Text>, longer: List<Text>) -> Text {
+  effects = Effects { filled, wait, stranded: :unclear, stranded_in_all: nobody, shorter, longer }
   verdict("p", effects).lines()[0]
 }
 
@@ -59,7 +59,7 @@ test "queues are only said to move if one gets shorter and another longer" {
 fn last_words(stranded: Trend, plan: Int, baseline: Int) -> Text {
   stranded_in_all = Totals { plan, baseline }
   effects = Effects {
-    riders: :rises,
+    filled: :rises,
     wait: :rises,
     stranded,
     stranded_in_all,
