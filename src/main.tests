@@ -225,3 +225,15 @@ test "check refuses a gate that would load nobody" with scenarios {
       == refusal("zero.json: plans[0].gate.riders_per_chair: must be 1 to 4000000000")
   })
 }
+
+test "a guest only rides up if there's time to reach a run that they can ski" with scenarios {
+  expect_output("moves", "dead-ends.json", "dead-ends.csv")
+}
+
+test "a guest who has crossed a level link skis before crossing back" with scenarios {
+  expect_output("moves", "level-link.json", "level-link.csv")
+}
+
+test "a guest who took a lift down toward home may go up again to ski" with scenarios {
+  expect_output("moves", "spring.json", "spring.csv")
+}
