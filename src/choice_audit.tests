@@ -2,7 +2,7 @@
 // the signs at that moment. It tries every route, and uses none of the simulation's logic.
 import ./crowd { Crowd, Party }
 import ./events { Event, Place }
-import ./resort { Level, LiftId, Resort, Run, RunId, StationId }
+import ./resort { Level, Lift, LiftId, Resort, Run, RunId, StationId }
 
 // A party that has gathered at a station.
 type Crossroads {
@@ -12,6 +12,8 @@ type Crossroads {
   weakest: Level,
   station: StationId,
   now: Int,
+  // The stations that it has left by lift since its last run.
+  rode_from: [StationId],
 }
 
 type Move = ski(RunId) | queue(LiftId) | leave | stranded
@@ -24,6 +26,7 @@ data Outing { move: Move, wait: Int }
 
 pub fn audit_choices(resort: Resort, crowd: Crowd, log: [(Int, Event)]) {
   var signs = resort.lifts.map(_ => 0), stations: List<StationId?> = crowd.parties.map(_ => none)
+  var trails = crowd.parties.map(_ => List<StationId>())
   for (now, event) in log {
     if event is :sign_posted(lift, wait) { signs[Int(lift)] = wait }
     :moved(guest, place) = event else continue
@@ -35,7 +38,9 @@ pub fn audit_choices(resort: Resort, crowd: Crowd, log: [(Int, Event)]) {
     friends = crowd.guests.filter(other => other.party == guest.party)
     weakest = Level.all[friends.map(friend => Int(friend.ability)).min() else panic("no party")]
     party = crowd.parties[guest.party]
-    expect Crossroads { resort, signs, party, weakest, station, now }.fair_moves().has(move)
+    here = Crossroads { resort, signs, party, weakest, station, now, rode_from: trails[party.id] }
+    expect here.fair_moves().has(move)
+    if move is :ski(_) { trails[party.id].clear() } else { trails[party.id].push(station) }
   }
 }
 
@@ -70,17 +75,38 @@ fn Crossroads.outings(self) -> List<Outing> {
   careful = Guess { waits: @signs, margin: 60 * @resort.guests.margin_minutes }
   var outings = List<Outing>()
   for id: LiftId, lift in @resort.lifts {
-    if @resort.stations[lift.top].altitude < @resort.stations[lift.bottom].altitude { continue }
+    if @descends(lift) or (lift.bottom == @station and @rode_from.has(lift.top)) { continue }
     soonest = @now + (@ski_seconds(@station, lift.bottom) else continue)
     wait = max(lift.opens - soonest, 0) + @signs[Int(id)]
     for (move, joins) in @ways_to(id) {
       if max(joins, lift.opens) + @signs[Int(id)] >= @party.heads_home { continue }
       (top, time) = @after(:queue(id), joins, careful) else continue
+      if not @finds_a_run(top, time, careful, [lift.bottom]) { continue }
       if @time_home(top, time, careful) is not none { outings.push(Outing { move, wait }) }
     }
   }
 
   outings
+}
+
+fn Crossroads.descends(self, lift: Lift) -> Bool {
+  @resort.stations[lift.top].altitude < @resort.stations[lift.bottom].altitude
+}
+
+// Tries every chain of level or uphill lifts that keeps away from the visited stations.
+fn Crossroads.finds_a_run(
+  self,
+  station: StationId,
+  time: Int,
+  guess: Guess,
+  visited: [StationId],
+) -> Bool {
+  if visited.has(station) { return false }
+  @moves_from(station).any(move => {
+    :queue(id) = move else return true
+    (next, ends) = @after(move, time, guess) else return false
+    not @descends(@resort.lifts[id]) and @finds_a_run(next, ends, guess, visited + [station])
+  })
 }
 
 // Lists each first move toward a lift, with when the party would then join its queue.

@@ -3,7 +3,7 @@ import ./choice_audit { audit_choices }
 import ./queue_audit { audit_queues }
 import ./resort { Abilities, Gate, Lift, Resort, Shift, SizeShare, Station, Stay, Wave }
 import ./samples { at, random_resort, random_resort_without_queues, random_staffed_resort }
-import ./samples { random_limited_resort, short_cut, valley }
+import ./samples { random_limited_resort, random_linked_resort, short_cut, valley }
 import ./shift_audit { audit_shifts, gate_at, spans_in }
 
 // Everyone is in a party of the same size, arrives at the same time and skis at the map's speed.
@@ -202,6 +202,48 @@ test "a limit at or above each lift's seats gives the same day as none" (seed: u
   for id: LiftId, lift in sample.lifts { plan.gates[id].riders_per_chair = lift.seats + extra % 3 }
   for edit shift in plan.shifts { shift.gate.riders_per_chair = sample.lifts[shift.lift].seats }
   expect recorded(sample, plan, seed) == recorded(sample, sample.plans[0], seed)
+}
+
+test "every rule holds all day where lifts are level or run both ways" {
+  set_time_limit(120s)
+  var level_rides = 0, downhill_rides = 0
+  for seed in 0..400 {
+    sample = random_linked_resort(seed)
+    (drawn, log) = recorded(sample, sample.plans[0], seed)
+    audit(sample, sample.plans[0], drawn, log)
+    audit_queues(sample, sample.plans[0], drawn, log)
+    audit_choices(sample, drawn, log)
+    for (_, event) in log {
+      :moved(_, :chair(id)) = event else continue
+      lift = sample.lifts[id]
+      climb = sample.stations[lift.top].altitude - sample.stations[lift.bottom].altitude
+      if climb == 0 { level_rides += 1 } else if climb < 0 { downhill_rides += 1 }
+    }
+  }
+
+  // The audit would show little if these never happened.
+  expect level_rides > 1000 and downhill_rides > 1000
+}
+
+// A lift that leaves home is never a way home, so this needs no rule to tell that it's for fun.
+test "nobody rides with nothing to ski, or sets out the same way twice without skiing" {
+  set_time_limit(120s)
+  for seed in 0..400 {
+    sample = random_linked_resort(seed)
+    (drawn, log) = recorded(sample, sample.plans[0], seed)
+    var set_out_for = drawn.guests.map(_ => List<StationId>())
+    for (_, event) in log {
+      :moved(guest, place) = event else continue
+      if place is :run(_) { set_out_for[guest.id].clear() }
+      :chair(id) = place else continue
+      expect sample.runs.any(run => Int(run.level) <= Int(guest.ability))
+
+      lift = sample.lifts[id]
+      if lift.bottom != drawn.parties[guest.party].home { continue }
+      expect not set_out_for[guest.id].has(lift.top)
+      set_out_for[guest.id].push(lift.top)
+    }
+  }
 }
 
 // Lists each guest's speed on each descent of the Road, which is the only run for a beginner.

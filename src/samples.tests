@@ -140,6 +140,26 @@ pub fn random_limited_resort(seed: Int) -> Resort {
   made
 }
 
+// Makes an awkward resort where guests could ride in circles. Some of its stations are level with
+// each other, and most of its lifts have another that goes back.
+pub fn random_linked_resort(seed: Int) -> Resort {
+  var rng = random.stream(seed, 3), made = random_resort(seed), altitude = 0
+  for edit place in made.stations {
+    place.altitude = altitude
+    if rng.chance(0.6) { altitude += 1 }
+  }
+
+  made.runs =
+    made.runs.filter(run => made.stations[run.bottom].altitude < made.stations[run.top].altitude)
+  for there in copy made.lifts {
+    back = random_lift("{there.name} back", made, edit rng)
+    if rng.chance(0.7) { made.lifts.push(Lift { ..back, bottom: there.top, top: there.bottom }) }
+  }
+
+  made.plans[0].gates = SideTable<LiftId, Gate>.filled_by(made.lifts, _ => random_gate(edit rng))
+  made
+}
+
 // Makes a resort with many ways home from its peak, whose lifts close at different times. Each
 // chair takes all who are waiting, so only a slow descent can make a party much later than it
 // planned. At 70% of the map's speed a run takes under 10 minutes more, and the margin covers four
