@@ -19,6 +19,7 @@
 13. A seat that's kept free is counted as empty, and as wasted if someone was left waiting for it.
 14. A plan that doesn't use `riders_per_chair` may fill every seat, and its day doesn't depend on any rule about that key.
 15. A verdict never says that chairs are fuller or emptier unless "Filled" shows it.
+16. No party rides for fun in a circle without skiing.
 
 ## Other rules
 **Guests**
@@ -33,7 +34,9 @@
 - A party's time to spare at a lift runs from joining the lane until closing, even if the lift hasn't opened yet. It has its margin if that's more than `margin_minutes`. The posted wait counts toward when it reaches the top, and so toward its time to spare at later lifts.
 - At each station, a party picks the lift with the shortest posted wait, plus a random whim, among those that it can ski to. It takes any suitable run that leads there.
 - It only picks a lift if, by the signs, it would board before its stay ends and could still get home, with its margin to spare at each lift. If no lift will do, it heads home, perhaps with no ride at all.
-- A lift that goes downhill is only used to get home.
+- A lift that it picks has to lead to skiing. A run within its ability starts at the far end, or can be reached from there by more lifts, with its margin to spare at each, by the signs. None of those may go downhill, or back to this lift's start. Its stay may end before it boards them.
+- Unless it skis to the lift, that mustn't end at a station where it has been since its last run ended, or since arriving if it hasn't skied. That includes the foot of that run, and stations that it passed while heading home.
+- Only a party that's heading home takes a lift that goes downhill. It may pick a lift again afterwards, even at its home station.
 - A party heads home by the way that the signs make quickest, among those with its margin to spare at each lift. If there's none, it takes the one with the most to spare.
 - If the signs rule out every way home, a party chooses again as the fastest skier would, meeting no queues. It's stranded once even that skier couldn't get there on runs within the party's ability.
 - Signs show the main lane's wait, estimated from its length and the last 30 chairs. They show no wait until the first reading, which is taken at midnight.

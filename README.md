@@ -138,7 +138,7 @@ A plan's shifts may touch, but not overlap for one lift or one attendant. If the
 
 **Checked on every run:** that no skier is left over at the end of the day, in a lane or anywhere else.
 
-**Only tested,** by independent audits that follow every event at 400 generated resorts without shifts, 400 with them, and 400 with both shifts and `riders_per_chair`:
+**Only tested,** by independent audits that follow every event at 400 generated resorts without shifts, 400 with them, 400 with both shifts and `riders_per_chair`, and 400 with level and two-way lifts:
 - Each guest becomes just one skier, a party moves on together, and every move starts where the last one ended and takes the right time. The recorded events keep the rules about seats, parties, ability and stranding too.
 - Everyone who joins a lane rides that lift, and its chairs keep to the timetable after closing.
 - Each shift starts and ends in just the second that the rules call for, or is missed.
@@ -148,7 +148,8 @@ A plan's shifts may touch, but not overlap for one lift or one attendant. If the
 
 **Also only tested:**
 - Nobody is stranded at 400 generated resorts that have no queues, and a margin that covers the slowest skier.
-- Every figure in the tables of `day`, which is worked out again from the events at 100 generated resorts of each of those three kinds. That includes counting the seats that were kept free as empty or wasted.
+- At the resorts with level and two-way lifts, nobody rides if no run is within their ability, or rides from home to the same station twice without skiing.
+- Every figure in the tables of `day`, which is worked out again from the events at 100 generated resorts of each of the first three kinds. That includes counting the seats that were kept free as empty or wasted.
 - Shifts that keep the usual gates give the same day as no shifts, and a `riders_per_chair` at or above the seats gives the same day as none.
 - Reading the file, drawing the guests and their speeds, the rows of `moves`, and the figures, thresholds and verdicts of `compare`, mostly by examples.
 

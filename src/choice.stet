@@ -12,6 +12,8 @@ pub data Situation {
   party: Party,
   ability: Level,
   station: StationId,
+  // The stations where it has been since its last run ended, or since it arrived.
+  visited: [StationId],
   now: Int,
   signs: read SideTable<LiftId, Int>,
 }
@@ -48,7 +50,7 @@ pub spec fn has_no_way_home(map: PisteMap, here: Situation, speed: Int) -> Bool 
   is_cut_off(map.resort, who, Stop { station: here.station, time: here.now }, here.party.home)
 }
 
-// Returns a step toward the most appealing lift that the party has time for.
+// Returns a step toward the most appealing lift that the party would ride for fun.
 fn step_to_next_lift(map: PisteMap, here: Situation, edit rng: Rng) -> Step? {
   claim if result is some(step) {
     map.allows(step, here.ability) and is_open(map, step, here.now)
@@ -61,7 +63,11 @@ fn step_to_next_lift(map: PisteMap, here: Situation, edit rng: Rng) -> Step? {
     for step in steps {
       if not map.allows(step, here.ability) { continue }
       joins = joining_time(map, here, step, lift, careful) else continue
-      if has_time_for(map, here, lift, joins, careful) { return step }
+      if step is :ride(_) and here.visited.has(map.end_of(step)) { continue }
+      if has_time_for(map, here, lift, joins, careful)
+          and leads_to_skiing(map, here, lift, joins, careful) {
+        return step
+      }
     }
   }
 
@@ -79,9 +85,7 @@ fn lifts_by_appeal(
   var ranked = List<(Int, LiftId)>()
   for id: LiftId, lift in map.resort.lifts {
     // A lift that goes downhill is only a way home.
-    if map.resort.stations[lift.top].altitude < map.resort.stations[lift.bottom].altitude {
-      continue
-    }
+    if map.goes_downhill(lift) { continue }
 
     joins = here.now + (map.ski_seconds(here.station, lift.bottom, here.ability) else continue)
     whim = rng.between(0, map.resort.guests.whim_minutes * 60)
@@ -121,6 +125,29 @@ fn has_time_for(
     and time_home(map, here, :ride(lift), joins, outlook) is not none
 }
 
+// Whether a run that the party can ski starts at this lift's far end, or more lifts lead on to one.
+fn leads_to_skiing(
+  map: PisteMap,
+  here: Situation,
+  id: LiftId,
+  joins: Int,
+  outlook: Outlook,
+) -> Bool {
+  lift = map.resort.lifts[id]
+
+  // Most lifts end at a run, and need no search.
+  if map.has_run_from(lift.top, here.ability) { return true }
+
+  arrives = map.end_time(:ride(id), joins, outlook) else return false
+  onward = Outlook { ..outlook, away_from: lift.bottom }
+  times = map.earliest_times(lift.top, arrives, here.ability, onward)
+  for station: StationId, _ in map.resort.stations {
+    if times[station] is not none and map.has_run_from(station, here.ability) { return true }
+  }
+
+  false
+}
+
 // Returns the first step of the quickest way home that keeps as much of the party's margin as any
 // does. A party that has fallen behind its plan thus doesn't give up the rest to be home sooner.
 fn step_home(map: PisteMap, here: Situation, outlook: Outlook) -> Step? {
@@ -128,7 +155,7 @@ fn step_home(map: PisteMap, here: Situation, outlook: Outlook) -> Step? {
     map.allows(step, here.ability) and is_open(map, step, here.now)
   }
 
-  claim if result is none and outlook.has_no_queues() and here.station != here.party.home {
+  claim if result is none and outlook.is_unhindered() and here.station != here.party.home {
     has_no_way_home(map, here, outlook.speed)
   }
 
@@ -148,7 +175,7 @@ fn quickest_step_home(map: PisteMap, here: Situation, outlook: Outlook) -> Step?
     map.allows(step, here.ability) and is_open(map, step, here.now)
   }
 
-  claim if result is none and outlook.has_no_queues() and here.station != here.party.home {
+  claim if result is none and outlook.is_unhindered() and here.station != here.party.home {
     has_no_way_home(map, here, outlook.speed)
   }
 
@@ -156,7 +183,7 @@ fn quickest_step_home(map: PisteMap, here: Situation, outlook: Outlook) -> Step?
   for at, step in map.steps_from(here.station) {
     invariant every leg: Leg {
       if best is none
-          and outlook.has_no_queues()
+          and outlook.is_unhindered()
           and map.steps_from(here.station)[..at].has(leg.step) {
         is_dead_end(map, here, outlook.speed, here.now, leg)
       }
@@ -175,7 +202,7 @@ fn quickest_step_home(map: PisteMap, here: Situation, outlook: Outlook) -> Step?
 
 fn time_home(map: PisteMap, here: Situation, first: Step, starts: Int, outlook: Outlook) -> Int? {
   claim every leg: Leg {
-    if result is none and outlook.has_no_queues() and leg.step == first {
+    if result is none and outlook.is_unhindered() and leg.step == first {
       is_dead_end(map, here, outlook.speed, starts, leg)
     }
   }

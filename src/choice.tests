@@ -9,6 +9,7 @@ data Scene {
   front: Int = 0,
   back: Int = 0,
   heads_home: Int = at(16, 0),
+  rode_from: List<Text> = [],
 }
 
 // Lists all that the party chose in many tries.
@@ -28,7 +29,8 @@ fn choices(scene: Scene, resort: Resort = valley(), tries: Int = 100) -> Text {
   }
 
   station = samples.station(resort, scene.station)
-  here = Situation { party, ability: scene.ability, station, now: scene.now, signs }
+  visited = scene.rode_from.map(name => samples.station(resort, name)) + [station]
+  here = Situation { party, ability: scene.ability, station, visited, now: scene.now, signs }
   for _ in 0..tries {
     seen.add(match choose(map, here, edit rng) {
       :go(:ski(run)) => resort.runs[run].name
@@ -154,4 +156,43 @@ test "a lift that's level is ridden for fun, like one that climbs" {
   flat.stations[bowl].altitude = flat.stations[village].altitude
   flat.lifts[samples.lift(flat, "Front")].top = bowl
   expect choices(Scene { station: "Village", now: at(10, 0) }, flat) == "Front"
+}
+
+test "a party only rides back to where it has been if it skis first, or is heading home" {
+  scene = Scene { station: "Village", now: at(10, 0), rode_from: ["Peak"] }
+  expect choices(scene) == "leave"
+  expect choices(Scene { ..scene, station: "Bowl" }) == "Back"
+  expect choices(Scene { ..scene, station: "Peak", rode_from: ["Village"] }) == "Gully Road"
+}
+
+// The front lift now ends in the bowl, where no run starts, and a third lift goes back down.
+fn two_lifts_up() -> Resort {
+  var resort = valley()
+  (bowl, front) = (samples.station(resort, "Bowl"), resort.lifts[0])
+  resort.lifts[0].top = bowl
+  resort.lifts.push(Lift { ..front, name: "Down", bottom: bowl, top: front.bottom })
+  resort
+}
+
+// The back lift is five minutes away and closes at 11:00, and the margin is ten minutes.
+test "a lift only leads to skiing if the signs leave the margin to spare at the next" {
+  scene = Scene { station: "Village", now: at(10, 45) - 1 }
+  expect choices(scene, two_lifts_up()) == "Front"
+  expect choices(Scene { ..scene, now: at(10, 45) }, two_lifts_up()) == "leave"
+  expect choices(Scene { ..scene, front: 1 }, two_lifts_up()) == "leave"
+}
+
+test "a lift doesn't lead to skiing by way of one that goes downhill" {
+  var resort = two_lifts_up()
+  (altitude, expected) = each((2000, "Front"), (2001, "leave"))
+  resort.stations[samples.station(resort, "Bowl")].altitude = altitude
+  expect choices(Scene { station: "Village", now: at(10, 0) }, resort) == expected
+}
+
+test "a lift doesn't lead to skiing by way of its own start" {
+  // The bowl is now a level dead end, and the back lift goes up from the village.
+  var resort = two_lifts_up()
+  resort.stations[samples.station(resort, "Bowl")].altitude = 1000
+  resort.lifts[1].bottom = samples.station(resort, "Village")
+  expect choices(Scene { station: "Village", now: at(10, 0), back: 30 }, resort) == "Back"
 }

@@ -21,6 +21,8 @@ type Day {
   // For each party, those who are at a station, waiting for their friends.
   gathering: List<List<Skier>>,
   parties: List<Party>,
+  // For each party, the stations where it has been since its last run ended, or since it arrived.
+  visited: List<List<StationId>>,
   // Each party has its own generator, so that its luck doesn't depend on what the others do.
   luck: List<Rng>,
   forecasts: List<Forecast>,
@@ -89,6 +91,7 @@ fn Day.new(map: PisteMap, plan: Plan, drawn: Crowd, seed: i128) -> Day {
     roster: Roster(resort, plan),
     gathering,
     parties: drawn.parties,
+    visited: drawn.parties.map(_ => List<StationId>()),
     luck: drawn.parties.map(party => random.stream(seed, 1 + party.id)),
     forecasts: resort.lifts.map(lift => Forecast(lift)),
     signs: no_waits(resort),
@@ -161,7 +164,16 @@ fn Day.move_on(edit self, take group: Group, station: StationId) {
   proved require group.is_whole_party()
 
   party = group.party
-  here = Situation { party, ability: group.ability(), station, now: @agenda.now, signs: @signs }
+  @visited[party.id].push_unique(station)
+  here = Situation {
+    party,
+    ability: group.ability(),
+    station,
+    visited: @visited[party.id],
+    now: @agenda.now,
+    signs: @signs,
+  }
+
   match choose(@map, here, edit @luck[party.id]) {
     :go(:ride(lift)) => @join_queue(group, lift)
     :go(:ski(run)) => @send_down(group, run)
@@ -196,6 +208,7 @@ fn Day.send_down(edit self, take group: Group, id: RunId) {
     every skier in group.skiers { can_ski(skier.guest.ability, piste.level) }
   }
 
+  @visited[group.party.id].clear()
   run = @map.resort.runs[id]
   edit rng = @luck[group.party.id]
   for skier in take group.skiers {

@@ -3,7 +3,7 @@ part proofs/piste_map
 
 import ./crowd { Speed }
 import ./journey { Leg, Stop, Traveler, after_leg, is_cut_off, leads_to }
-import ./resort { Level, LiftId, Resort, Run, RunId, StationId, seconds_per_hour }
+import ./resort { Level, Lift, LiftId, Resort, Run, RunId, StationId, seconds_per_hour }
 
 // One way to leave a station.
 pub type Step = ski(RunId) | ride(LiftId)
@@ -37,10 +37,14 @@ pub data Outlook {
   speed: Speed = 100,
   // How long before a lift closes they want to have joined its queue.
   margin: Size = 0,
+  // If they're riding away from this station to find a run, they take no lift back to it, and none
+  // that goes downhill.
+  away_from: StationId? = none,
 }
 
-pub spec fn Outlook.has_no_queues(self) -> Bool {
-  @margin == 0 and every wait in @waits.items { wait == 0 }
+// They'd take any lift until it closes, and expect no queues.
+pub spec fn Outlook.is_unhindered(self) -> Bool {
+  @margin == 0 and @away_from is none and every wait in @waits.items { wait == 0 }
 }
 
 const midnight = 24 * seconds_per_hour
@@ -87,6 +91,10 @@ pub fn PisteMap.allows(self, step: Step, ability: Level) -> Bool {
   }
 }
 
+pub fn PisteMap.has_run_from(self, station: StationId, ability: Level) -> Bool {
+  @steps[station].any(step => step is :ski(_) and @allows(step, ability))
+}
+
 pub fn PisteMap.end_of(self, step: Step) -> StationId {
   match step {
     :ski(run) => @resort.runs[run].bottom
@@ -94,14 +102,22 @@ pub fn PisteMap.end_of(self, step: Step) -> StationId {
   }
 }
 
-// Returns when a step that's begun now would end, or none if it's too late to join its lift's
-// queue. Whoever joins is carried, so the wait there only makes the step end later.
+pub fn PisteMap.goes_downhill(self, lift: Lift) -> Bool {
+  @resort.stations[lift.top].altitude < @resort.stations[lift.bottom].altitude
+}
+
+// Returns when a step that's begun now would end, or none if the outlook rules out its lift.
+// Whoever joins a queue is carried, so the wait there only makes the step end later.
 pub fn PisteMap.end_time(self, step: Step, now: Int, outlook: Outlook) -> Int? {
   match step {
     :ski(run) => now + descent_seconds(@resort.runs[run], outlook.speed)
     :ride(id) => {
       lift = @resort.lifts[id]
       if now + outlook.margin >= lift.closes { return none }
+      if outlook.away_from is some(start) and (lift.top == start or @goes_downhill(lift)) {
+        return none
+      }
+
       @boarding_time(id, now, outlook) + lift.ride_seconds
     }
   }
@@ -127,7 +143,7 @@ pub fn PisteMap.earliest_times(
 ) -> Times {
   // With no queues, it finds every station that any journey leads to.
   claim every goal: StationId {
-    if outlook.has_no_queues() and time_at(result, goal) is none {
+    if outlook.is_unhindered() and time_at(result, goal) is none {
       who = Traveler { ability, speed: outlook.speed }
       is_cut_off(@resort, who, Stop { station: start, time: now }, goal)
     }
@@ -140,7 +156,7 @@ pub fn PisteMap.earliest_times(
   while frontier.pop((a, b) => a.0 < b.0) is some((time, station)) {
     // Each station that has been reached is on the frontier, or else every leg from it was tried.
     invariant every other: StationId {
-      if outlook.has_no_queues() and time_at(times, other) is some(reached) {
+      if outlook.is_unhindered() and time_at(times, other) is some(reached) {
         frontier.items().has((reached, other))
           or is_explored(@resort, who, times, Stop { station: other, time: reached })
       }
@@ -150,7 +166,7 @@ pub fn PisteMap.earliest_times(
     for at, step in @steps[station] {
       invariant is_there_by(times, Stop { station: start, time: now })
       invariant every other: StationId {
-        if outlook.has_no_queues() and time_at(times, other) is some(reached) {
+        if outlook.is_unhindered() and time_at(times, other) is some(reached) {
           (other == station and reached == time)
             or frontier.items().has((reached, other))
             or is_explored(@resort, who, times, Stop { station: other, time: reached })
@@ -158,7 +174,7 @@ pub fn PisteMap.earliest_times(
       }
 
       invariant every leg: Leg {
-        if outlook.has_no_queues() and @steps[station][..at].has(leg.step) {
+        if outlook.is_unhindered() and @steps[station][..at].has(leg.step) {
           is_no_quicker(@resort, who, times, Stop { station, time }, leg)
         }
       }
@@ -173,7 +189,7 @@ pub fn PisteMap.earliest_times(
   }
 
   prove every goal: StationId, legs: [Leg] {
-    if outlook.has_no_queues()
+    if outlook.is_unhindered()
         and leads_to(@resort, who, Stop { station: start, time: now }, legs, goal) {
       time_at(times, goal) is not none
     }

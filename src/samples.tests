@@ -153,7 +153,9 @@ pub fn random_linked_resort(seed: Int) -> Resort {
     made.runs.filter(run => made.stations[run.bottom].altitude < made.stations[run.top].altitude)
   for there in copy made.lifts {
     back = random_lift("{there.name} back", made, edit rng)
-    if rng.chance(0.7) { made.lifts.push(Lift { ..back, bottom: there.top, top: there.bottom }) }
+    if rng.chance(0.7) {
+      made.lifts.push(Lift { ..back, bottom: there.top, top: there.bottom })
+    }
   }
 
   made.plans[0].gates = SideTable<LiftId, Gate>.filled_by(made.lifts, _ => random_gate(edit rng))
