@@ -119,6 +119,7 @@ A plan's shifts may touch, but not overlap for one lift or one attendant. If the
 
 **Proved about guests:**
 - Nobody is sent down a run above their ability.
+- A party only takes a lift that goes downhill, or back to where it has been since its last run, as a step on its way home. Keeping track of where it has been is only tested, and so is that a lift that it picks leads to skiing.
 - A party whose day ends away from home ends it as stranded, and never as home.
 - A party is only stranded if one of its skiers has no way home from where it then stands: no chain of lifts that they could join before closing and of runs within their ability, even at top speed and with no queues. [src/journey.stet](src/journey.stet) defines that.
 - The guests who are drawn for a day depend on the file and the seed, and not on which plan is tried. That the day is then run with just those guests is only tested.

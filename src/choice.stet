@@ -23,6 +23,11 @@ pub fn choose(map: PisteMap, here: Situation, edit rng: Rng) -> Choice {
     map.allows(step, here.ability) and is_open(map, step, here.now)
   }
 
+  // A party only rides downhill, or back to where it has been, as a step on its way home.
+  claim if result is :go(:ride(lift)) and not rides_onward(map, here, lift) {
+    here.station != here.party.home and step_home returned some(Step.ride(lift))
+  }
+
   claim if result is :leave { here.station == here.party.home }
   claim if result is :stranded { here.station != here.party.home }
   claim if result is :stranded {
@@ -45,6 +50,18 @@ pub spec fn is_open(map: PisteMap, step: Step, time: Int) -> Bool {
   map.resort.lifts.get(Int(id)) is some(lift) and time < lift.closes
 }
 
+pub spec fn rides_onward(map: PisteMap, here: Situation, id: LiftId) -> Bool {
+  lift = map.resort.lifts.get(Int(id)) else return false
+  is_level_or_uphill(map, id) and not here.visited.has(lift.top)
+}
+
+spec fn is_level_or_uphill(map: PisteMap, id: LiftId) -> Bool {
+  lift = map.resort.lifts.get(Int(id)) else return false
+  start = map.resort.stations.get(Int(lift.bottom)) else return false
+  end = map.resort.stations.get(Int(lift.top)) else return false
+  end.altitude >= start.altitude
+}
+
 pub spec fn has_no_way_home(map: PisteMap, here: Situation, speed: Int) -> Bool {
   who = Traveler { ability: here.ability, speed }
   is_cut_off(map.resort, who, Stop { station: here.station, time: here.now }, here.party.home)
@@ -55,6 +72,8 @@ fn step_to_next_lift(map: PisteMap, here: Situation, edit rng: Rng) -> Step? {
   claim if result is some(step) {
     map.allows(step, here.ability) and is_open(map, step, here.now)
   }
+
+  claim if result is some(:ride(lift)) { rides_onward(map, here, lift) }
 
   careful = Outlook { waits: here.signs, margin: map.resort.guests.margin_minutes * 60 }
   var steps = copy map.steps_from(here.station)
@@ -82,6 +101,8 @@ fn lifts_by_appeal(
   outlook: Outlook,
   edit rng: Rng,
 ) -> List<LiftId> {
+  claim every lift in result { is_level_or_uphill(map, lift) }
+
   var ranked = List<(Int, LiftId)>()
   for id: LiftId, lift in map.resort.lifts {
     // A lift that goes downhill is only a way home.
