@@ -237,3 +237,11 @@ test "a guest who has crossed a level link skis before crossing back" with scena
 test "a guest who took a lift down toward home may go up again to ski" with scenarios {
   expect_output("moves", "spring.json", "spring.csv")
 }
+
+test "shifts get no credit for the rides that dropping a usual limit adds" with scenarios {
+  expect_output("compare --days 2", "emptier.json", "emptier.txt")
+}
+
+test "extra rides per hour need the same usual gates, however they're written" with scenarios {
+  expect_output("compare --days 2", "fuller.json", "fuller.txt")
+}
