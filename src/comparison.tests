@@ -1,4 +1,5 @@
 import random { Rng }
+import ./resort { Gate }
 import ./samples { parsed, random_staffed_resort, valley }
 
 const bottleneck: Str = embed "../test/data/bottleneck.json"
@@ -239,6 +240,39 @@ test "extra rides per hour come from the totals, and need longer hours than the 
   )
 
   expect extra_rides_per_hour(baseline, staffed_days([first, second])) == expected
+}
+
+// Returns the "Extra rides per hour" of a resort's only plan, when this one is put before it.
+fn extra_rides_cell(sample: Resort, first: Plan) -> Text {
+  report = compare(Resort { ..sample, plans: [first, sample.plans[0]] }, 1, 1)
+  row = row_of(report.cut_text("Shifts on").1 else panic("no table"), sample.plans[0].name)
+  row.cut_last(' ').1 else panic("no cells")
+}
+
+test "extra rides per hour are those that the shifts alone add, or aren't given" {
+  for seed in 0..40 {
+    var rng = random.new(seed), sample = random_staffed_resort(seed)
+    id = LiftId.at(sample.lifts, rng.below(sample.lifts.size))
+    seats = rng.between(2, 6)
+    usual = Gate { look_ahead: rng.below(3), singles_lane: true }
+    sample.lifts[id].seats = seats
+    sample.plans[0].gates[id] = usual
+
+    var first = Plan { name: "first", gates: sample.plans[0].gates }
+    from_shifts = extra_rides_cell(sample, first)
+    expect from_shifts != "-"
+    for (gate, is_same) in [
+      (Gate { ..usual, riders_per_chair: seats }, true),
+      (Gate { ..usual, riders_per_chair: seats + 1 }, true),
+      (Gate { ..usual, riders_per_chair: seats - 1 }, false),
+      (Gate { ..usual, look_ahead: usual.look_ahead + 1 }, false),
+      (Gate { ..usual, singles_lane: false }, false),
+      (Gate { ..usual, singles_first_every: rng.between(1, 1000) }, false),
+    ] {
+      first.gates[id] = gate
+      expect extra_rides_cell(sample, first) == if is_same { from_shifts } else { "-" }
+    }
+  }
 }
 
 test "a plan's hours, lateness and overtime add up its shifts, on an average day" {
