@@ -72,7 +72,7 @@
 - One day gives no verdict, so there only the "Stranded" column shows a difference.
 - A shift is late from `from` until it starts, and its overtime runs from `until` until it ends. A missed one is late by its whole length. Its riders are those who boarded from either lane while it was on.
 - In `compare`, "Hours", "Late" and "Overtime" are a day's totals over all of a plan's shifts, averaged over the days. Hours are those really worked, overtime included.
-- "Extra rides per hour" is the plan's rides less the first plan's, divided by its hours less the first plan's, from unrounded totals over all the days. It's `-` unless the plan worked longer than the first, and a loss that rounds to nothing is `0.0`. Hours play no part in a verdict.
+- "Extra rides per hour" is the plan's rides less the first plan's, divided by its hours less the first plan's, from unrounded totals over all the days. It's `-` unless the plan worked longer than the first and has the same usual gates. A loss that rounds to nothing is `0.0`. Hours play no part in a verdict.
 
 **The file**
 - An unknown key is refused.

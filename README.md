@@ -96,7 +96,9 @@ A shift puts an attendant at a lift, and its gate replaces the whole of that lif
 
 A plan's shifts may touch, but not overlap for one lift or one attendant. If the usual gate has no singles lane, the attendant shuts that lane at `until` and works overtime until it's empty, or until the next shift there starts. That can make them late for their own next shift, or miss it.
 
-**A usual gate counts no hours,** even if it would take an attendant to run it. So in `compare` the rides that it adds look free, or are credited to the plan's shifts. To see what a gate costs, give it by shifts, as the example's `attendants` and `peak` do.
+**A usual gate counts no hours,** even if it would take an attendant to run it. So in `compare` the rides that it adds look free. To see what a gate costs, give it by shifts, as the example's `attendants` and `peak` do.
+
+**"Extra rides per hour" is `-` if a plan's usual gate differs from the first plan's at any lift,** since its shifts would be credited with that gate's rides. A key that's left out counts as its default, and so does a `riders_per_chair` at or above that lift's seats. To get the figure, put a copy of the plan first in the file, with another name and no `shifts`.
 
 [NOTES.md](NOTES.md) has the finer rules, such as what happens at closing time.
 

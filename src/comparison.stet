@@ -113,12 +113,13 @@ fn shifts(resort: Resort, trials: [Trial]) -> Text {
   var rows: List<List<Text>> = [["Plan", "Hours", "Late", "Overtime", "Extra rides per hour"]]
   for at, Trial { plan, days } in trials {
     if resort.plans[at].shifts.is_empty() { continue }
+    only_shifts_differ = resort.has_same_usual_gates(resort.plans[0], resort.plans[at])
     rows.push([
       plan,
       ratio(days.sum(day => day.worked_seconds), seconds_per_hour * days.size),
       ratio(days.sum(day => day.late_seconds), 60 * days.size),
       ratio(days.sum(day => day.overtime_seconds), 60 * days.size),
-      extra_rides_per_hour(trials[0].days, days),
+      if only_shifts_differ { extra_rides_per_hour(trials[0].days, days) } else { "-" },
     ])
   }
 

@@ -110,3 +110,16 @@ pub fn Lift.chair_time(self, number: Int) -> Int {
 pub fn Resort.plan_named(self, name: Str) -> read Plan? {
   @plans.first_where(plan => plan.name == name)
 }
+
+pub fn Resort.has_same_usual_gates(self, plan: Plan, other: Plan) -> Bool {
+  for id: LiftId, lift in @lifts {
+    if plan.gates[id].fitted_to(lift) != other.gates[id].fitted_to(lift) { return false }
+  }
+
+  true
+}
+
+// Every riders_per_chair from the lift's seats upward means the same.
+fn Gate.fitted_to(self, lift: Lift) -> Gate {
+  Gate { ..self, riders_per_chair: min(@riders_per_chair, lift.seats) }
+}
