@@ -245,3 +245,7 @@ test "shifts get no credit for the rides that dropping a usual limit adds" with 
 test "extra rides per hour need the same usual gates, however they're written" with scenarios {
   expect_output("compare --days 2", "fuller.json", "fuller.txt")
 }
+
+test "a verdict says how many guests a plan's queue put off riding at all" with scenarios {
+  expect_output("compare --days 2", "put-off.json", "put-off.txt")
+}
