@@ -1,6 +1,7 @@
 import random { Rng }
+import ./day { simulate_day }
 import ./resort { Gate }
-import ./samples { parsed, random_staffed_resort, valley }
+import ./samples { parsed, random_limited_resort, random_staffed_resort, valley }
 
 const bottleneck: Str = embed "../test/data/bottleneck.json"
 const emptier: Str = embed "../test/data/emptier.json"
@@ -221,6 +222,37 @@ test "every plan is judged against the first" {
   report = compare(sample, 1, 5)
   expect row_of(report, "again:") == row_of(report, "share:").replace("share", "again")
   expect report.count("Merely moves the queues.") == 2
+}
+
+// Counts the guests who are never seen on a chair, over the days with seeds 5 to 7.
+fn never_seen_riding(sample: Resort, plan: Plan) -> Int {
+  [5, 6, 7].sum(seed => {
+    var riders = Set<Int>()
+    drawn = simulate_day(PisteMap(sample), plan, seed, (_, event) => {
+      if event is :moved(guest, :chair(_)) { riders.add(guest.id) }
+    })
+
+    drawn.guests.size - riders.size
+  })
+}
+
+test "a verdict gives both totals of guests with no ride, just if they differ" {
+  var signs = Set<Int>()
+  for seed in 0..100 {
+    var sample = random_limited_resort(seed)
+    gates = SideTable<LiftId, Gate>.filled(sample.lifts, Gate {})
+    sample.plans.push(Plan { name: "plain", gates })
+    before = never_seen_riding(sample, sample.plans[0])
+    after = never_seen_riding(sample, sample.plans[1])
+    report = compare(sample, 5, 3)
+    words = "guests got no ride ({after} against {before} in all)\n"
+    expect report.contains("\n  More {words}") == (after > before)
+    expect report.contains("\n  Fewer {words}") == (after < before)
+    expect report.contains("no ride") == (after != before)
+    signs.add((after - before).sign())
+  }
+
+  expect signs.size == 3
 }
 
 // Takes each day's riders and the seconds that were worked.
