@@ -68,8 +68,9 @@
 - `compare` uses consecutive seeds, so `day --seed` shows any one of its days.
 - A verdict names a change that passes a paired t-test over the days, at 99%. A wait also has to change by 10% and 15 seconds.
 - For chairs, that test is on each day's share of seats filled. The "Filled" column, before rounding, also has to move the same way by at least one percentage point.
+- If two plans' totals of guests with no ride differ over all the days, the verdict gives both, this plan's first, with no test for luck. That line follows those on waits, and comes before any on stranded guests.
 - The only other change that it names is in stranded guests. If the totals over all the days differ but fail the test, it ends with both, this plan's first, and says that it may be luck.
-- One day gives no verdict, so there only the "Stranded" column shows a difference.
+- One day gives no verdict, so there only the "Stranded" column shows a difference in stranded guests, and only `day` shows who got no ride.
 - A shift is late from `from` until it starts, and its overtime runs from `until` until it ends. A missed one is late by its whole length. Its riders are those who boarded from either lane while it was on.
 - In `compare`, "Hours", "Late" and "Overtime" are a day's totals over all of a plan's shifts, averaged over the days. Hours are those really worked, overtime included.
 - "Extra rides per hour" is the plan's rides less the first plan's, divided by its hours less the first plan's, from unrounded totals over all the days. It's `-` unless the plan worked longer than the first and has the same usual gates. A loss that rounds to nothing is `0.0`. Hours play no part in a verdict.

@@ -52,7 +52,9 @@ The first of those prints:
 
 A verdict only calls chairs fuller or emptier if "Filled" moves by at least one percentage point, and the days show that it's more than luck.
 
-If a plan strands a different total of guests than the first, its verdict says so, even when the change may be luck.
+If a plan strands a different total of guests than the first, its verdict says so, even when the change may be luck. It does the same for guests who never ride, since a plan can shorten the queues by putting people off:
+
+      More guests got no ride (9,341 against 0 in all)
 
 A day with 60 lifts and 50,000 guests takes about two seconds.
 
@@ -133,7 +135,7 @@ A plan's shifts may touch, but not overlap for one lift or one attendant. If the
 - That a shift starts and ends as soon as it may.
 - That `compare` gives each plan the same seeds.
 - The record of what happened, and every figure in the reports, including the count of stranded guests.
-- What a verdict says about chairs and queues. That it agrees with the "Filled" column is tested on 2,000 drawn comparisons.
+- What a verdict says about chairs, queues and guests with no ride. That it agrees with the "Filled" column is tested on 2,000 drawn comparisons.
 
 **Enforced by the compiler:**
 - A skier can't be copied or dropped, and none is made once the day has begun. So each is held by exactly one queue, chair, run or station until their day ends.

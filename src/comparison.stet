@@ -9,6 +9,7 @@ import ./wording { labeled, percent, ratio, section }
 // What's kept of one day, since a whole Tally for each would be large.
 data Outcome {
   guests: Int,
+  guests_with_no_ride: Int,
   stranded: Int,
   riders: Int,
   empty_seats: Int,
@@ -61,6 +62,7 @@ fn outcome(map: PisteMap, plan: Plan, seed: i128) -> Outcome {
   for id: LiftId, _ in map.resort.lifts { waiting_by_lift.push(waiting_at(tally.lifts[id])) }
   Outcome {
     guests: tally.crowd.guests.size,
+    guests_with_no_ride: tally.rides_by_guest.count(rides => rides == 0),
     stranded: tally.stranded.size,
     riders: total.riders,
     empty_seats: total.empty_seats,
@@ -162,14 +164,16 @@ fn effects(resort: Resort, baseline: Trial, trial: Trial) -> Effects {
   Effects {
     filled: filled_trend(baseline, trial),
     wait: trend_of(baseline, trial, wait_threshold, day => day.waiting.mean()),
+    no_ride_in_all: totals_of(baseline, trial, day => day.guests_with_no_ride),
     stranded: trend_of(baseline, trial, no_threshold, day => F64(day.stranded)),
-    stranded_in_all: Totals {
-      plan: trial.days.sum(day => day.stranded),
-      baseline: baseline.days.sum(day => day.stranded),
-    },
+    stranded_in_all: totals_of(baseline, trial, day => day.stranded),
     shorter,
     longer,
   }
+}
+
+fn totals_of(baseline: Trial, trial: Trial, figure: fn(Outcome) -> Int) -> Totals {
+  Totals { plan: trial.days.sum(figure), baseline: baseline.days.sum(figure) }
 }
 
 // A day with more chairs weighs more in the "Filled" column, so that can go against every day's own

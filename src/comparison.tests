@@ -38,6 +38,7 @@ fn day_with(riders: Int = 1000, wait: Int = 0, stranded: Int = 0) -> Outcome {
   waiting = Waiting { seconds: 3 * wait, waits: 3 }
   Outcome {
     guests: 100,
+    guests_with_no_ride: 0,
     stranded,
     riders,
     empty_seats: 0,

@@ -6,6 +6,7 @@ pub type Trend = falls | unclear | rises
 pub data Effects {
   filled: Trend,
   wait: Trend,
+  no_ride_in_all: Totals,
   stranded: Trend,
   stranded_in_all: Totals,
   shorter: List<Text>,
@@ -57,6 +58,8 @@ pub fn verdict(plan: Str, effects: Effects) -> Text {
     if not lifts.is_empty() { text.add("  {change} waits at {lifts.join(", ")}\n") }
   }
 
+  if difference("got no ride", effects.no_ride_in_all) is some(line) { text.add("  {line}\n") }
+
   match effects.stranded {
     :falls => text.add("  Fewer guests are stranded\n")
     :rises => text.add("  More guests are stranded\n")
@@ -68,10 +71,16 @@ pub fn verdict(plan: Str, effects: Effects) -> Text {
 
 // Strandings come in bursts, so even a large change can fail the t-test. It's still worth knowing.
 fn stranded_warning(totals: Totals) -> Text {
-  if totals.plan == totals.baseline { return "" }
+  line = difference("were stranded", totals) else return ""
+  "  {line}, but that may be luck\n"
+}
+
+// Says that this happened to more or fewer guests, or returns none if the totals are the same.
+fn difference(happened: Str, totals: Totals) -> Text? {
+  if totals.plan == totals.baseline { return none }
   change = if totals.plan > totals.baseline { "More" } else { "Fewer" }
   figures = "{totals.plan.with_commas()} against {totals.baseline.with_commas()} in all"
-  "  {change} guests were stranded ({figures}), but that may be luck\n"
+  "{change} guests {happened} ({figures})"
 }
 
 table seat_verdict(filled: Trend) -> Str {

@@ -25,6 +25,7 @@ test "a verdict says where the queues went" {
   moved = Effects {
     filled: :rises,
     wait: :unclear,
+    no_ride_in_all: nobody,
     stranded: :unclear,
     stranded_in_all: nobody,
     shorter: ["A"],
@@ -40,7 +41,16 @@ test "a verdict says where the queues went" {
 }
 
 fn headline(filled: Trend, wait: Trend, shorter: List<Text>, longer: List<Text>) -> Text {
-  effects = Effects { filled, wait, stranded: :unclear, stranded_in_all: nobody, shorter, longer }
+  effects = Effects {
+    filled,
+    wait,
+    no_ride_in_all: nobody,
+    stranded: :unclear,
+    stranded_in_all: nobody,
+    shorter,
+    longer,
+  }
+
   verdict("p", effects).lines()[0]
 }
 
@@ -56,11 +66,12 @@ test "queues are only said to move if one gets shorter and another longer" {
 }
 
 // Returns what follows the line about the waits.
-fn last_words(stranded: Trend, plan: Int, baseline: Int) -> Text {
+fn last_words(stranded: Trend, plan: Int, baseline: Int, no_ride_in_all: Totals = nobody) -> Text {
   stranded_in_all = Totals { plan, baseline }
   effects = Effects {
     filled: :rises,
     wait: :rises,
+    no_ride_in_all,
     stranded,
     stranded_in_all,
     shorter: [],
@@ -81,4 +92,10 @@ test "a change in stranded guests that may be luck is given last, with both tota
 test "a clear change in stranded guests has its own line alone" {
   expect last_words(:rises, 47, 35) == "  More guests are stranded\n"
   expect last_words(:falls, 20, 35) == "  Fewer guests are stranded\n"
+}
+
+test "guests with no ride come after the waits, and before stranded guests" {
+  stranded = each(Trend.rises, Trend.unclear)
+  expect last_words(stranded, 47, 35, Totals { plan: 9341, baseline: 0 })
+    == "  More guests got no ride (9,341 against 0 in all)\n" + last_words(stranded, 47, 35)
 }
