@@ -249,3 +249,19 @@ test "extra rides per hour need the same usual gates, however they're written" w
 test "a verdict says how many guests a plan's queue put off riding at all" with scenarios {
   expect_output("compare --days 2", "put-off.json", "put-off.txt")
 }
+
+test "check refuses waves that total more than a million guests" with scenarios {
+  with_tool(() => {
+    write_file("many.json", data_file("too-many.json"))
+    expect run_command("check many.json")
+      == refusal("many.json: arrivals: guests must total at most 1000000")
+  })
+}
+
+test "compare refuses more than 10,000 days" with scenarios {
+  with_tool(() => {
+    write_file("resort.json", data_file("limit-four-of-six.json"))
+    expect run_command("compare resort.json --days 10001")
+      == refusal("--days must be 1 to 10000 (see --help)")
+  })
+}
