@@ -1,10 +1,12 @@
 // Runs every plan on the same days, and sets them beside the first.
 import cores
 import ./piste_map { PisteMap }
-import ./resort { LiftId, Plan, Positive, Resort, seconds_per_hour }
+import ./resort { LiftId, Plan, Resort, seconds_per_hour }
 import ./tally { LiftTally, tally_day }
 import ./verdict { Effects, Totals, Trend, trend, verdict }
 import ./wording { labeled, percent, ratio, section }
+
+pub type DayCount = Int where 1 <= it <= 10_000  // Each day's outcome is held in memory.
 
 // What's kept of one day, since a whole Tally for each would be large.
 data Outcome {
@@ -39,7 +41,7 @@ const no_threshold = Threshold {}
 
 // The days have consecutive seeds, so the day command can show any one of them in full. With no
 // clock or fresh random numbers to use, the same seed always gives the same report.
-pub fn compare(resort: Resort, first_seed: u64, days: Positive) -> Text uses tasks {
+pub fn compare(resort: Resort, first_seed: u64, days: DayCount) -> Text uses tasks {
   map = PisteMap(resort)
   seeds = List.filled_by(days, day => i128(first_seed) + day)
   trials = resort.plans.map(plan => Trial {

@@ -4,10 +4,12 @@ import json { Json }
 
 pub const seconds_per_hour = 3600
 
-const max_count = 4_000_000_000  // Small enough that totals can't overflow.
+const max_count = 4_000_000_000   // Small enough that totals can't overflow.
+pub const max_guests = 1_000_000  // All of a day's guests are held in memory.
 
 pub type Count = Int where 0 <= it <= max_count
 pub type Positive = Int where 1 <= it <= max_count
+pub type GuestCount = Int where 0 <= it <= max_guests
 pub type Percent = Int where 0 <= it <= 100
 pub type Minutes = Int where 0 <= it <= 24 * 60
 
@@ -30,7 +32,7 @@ pub data Resort {
   stations: List<Station>,
   lifts: List<Lift> = [],
   runs: List<Run> = [],
-  arrivals: List<Wave> = [],
+  arrivals: Waves = [],
   guests: Habits,
   signs: SignTiming,
   plans: List<Plan> = [],
@@ -54,7 +56,9 @@ pub data Lift {
 pub data Run { name: Text, top: StationId, bottom: StationId, level: Level, seconds: Positive }
 
 // Guests who arrive at a steady rate between two times.
-pub data Wave { station: StationId, starts: Int, ends: Int, guests: Count }
+pub data Wave { station: StationId, starts: Int, ends: Int, guests: GuestCount }
+
+pub type Waves = List<Wave> where it.sum(wave => wave.guests) <= max_guests
 
 // What the guests are like.
 pub data Habits is Json {
