@@ -79,4 +79,4 @@
 - An unknown key is refused.
 - `riders_per_chair` is a whole number from 1 to 4,000,000,000. Anything else, even `null`, is refused by a message that names the key.
 - A shift needs all five keys, a known lift and an `until` that's after its `from`. Two shifts of one plan may touch, but not overlap for one lift or one attendant. Attendants are told apart by the exact spelling of their names.
-- The clock ticks in seconds, so a lift has at most 3,600 chairs an hour. A ride or a run takes from 0.1 minutes to a day, and a count is at most 4,000,000,000.
+- The clock ticks in seconds, so a lift has at most 3,600 chairs an hour. A ride or a run takes from 0.1 minutes to a day, and any count but the guests is at most 4,000,000,000.

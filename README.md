@@ -10,7 +10,7 @@ Build it with `stet release -o out/chairlifts`. Then:
     out/chairlifts moves examples/alp-sura.json
     out/chairlifts check examples/alp-sura.json
 
-- `compare` tries every gate plan in the file on the same guests, and judges each against the first. For each plan with shifts, it gives the hours worked and the extra rides that each extra hour buys.
+- `compare` tries every gate plan in the file on the same guests, and judges each against the first. For each plan with shifts, it gives the hours worked and the extra rides that each extra hour buys. `--days` is at most 10,000.
 - `day` reports on one day: empty seats, waits by lift, lane and hour, who boarded after closing, rides per guest, who was stranded where, and when each shift really started and ended.
 - `moves` lists every move of every guest in that day, as CSV.
 - `check` only looks for mistakes in the file. A bad file or option makes any command exit with 2.
@@ -67,7 +67,7 @@ It's JSON, so start from a copy of [examples/alp-sura.json](examples/alp-sura.js
 | `stations` | The places where lifts and runs meet: `name`, `altitude`. |
 | `lifts` | `name`, `from`, `to`, `seats`, `chairs_per_hour`, `minutes`, `opens`, `closes`. The lanes shut at `closes`, and whoever is in them is still carried. |
 | `runs` | `name`, `from`, `to`, `level` (`blue`, `red` or `black`), and `minutes` for an average skier. A run has to go downhill. |
-| `arrivals` | Waves of `guests` who reach a `station` at random times between `from` and `until`. Overlap them to make a peak. |
+| `arrivals` | Waves of `guests` who reach a `station` at random times between `from` and `until`. Overlap them to make a peak. Together they may bring at most 1,000,000 guests. |
 | `guests` | What the guests are like, as below. |
 | `signs` | The queues are measured every `refresh_minutes` (1 by default), and reach the signs `delay_minutes` later (5). |
 | `plans` | Each has a `name`, a usual `gate` for every lift, and in `lifts` one to use in its place at any lift that you name. It may have a list of `shifts`, as below. |

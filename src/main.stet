@@ -2,12 +2,12 @@
 import cli
 import io
 import system
-import ./comparison { compare }
+import ./comparison { DayCount, compare }
 import ./day { simulate_day }
 import ./day_report { day_report }
 import ./journal
 import ./piste_map { PisteMap }
-import ./resort { Plan, Positive, Resort }
+import ./resort { Plan, Resort }
 import ./resort_file
 import ./tally { tally_day }
 
@@ -21,7 +21,7 @@ type Command =
   | moves(file: cli.File, OneDay)   // list every move of every guest in one day, as CSV
 
 data Trial {
-  days: Positive = 10,  // how many days to simulate under each plan
+  days: DayCount = 10,  // how many days to simulate under each plan
   seed: u64 = 1,        // the first day's seed
 }
 

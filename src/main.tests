@@ -250,10 +250,11 @@ test "a verdict says how many guests a plan's queue put off riding at all" with 
   expect_output("compare --days 2", "put-off.json", "put-off.txt")
 }
 
-test "check refuses waves that total more than a million guests" with scenarios {
+test "every command refuses waves that total more than a million guests" with scenarios {
+  command = each("check", "day", "moves", "compare")
   with_tool(() => {
     write_file("many.json", data_file("too-many.json"))
-    expect run_command("check many.json")
+    expect run_command("{command} many.json")
       == refusal("many.json: arrivals: guests must total at most 1000000")
   })
 }

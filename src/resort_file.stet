@@ -1,8 +1,8 @@
 // Reads a resort from JSON, and refuses one that doesn't make sense.
 import json { Json }
 import time { TimeOfDay }
-import ./resort { ChairsPerHour, Count, Gate, Habits, Level, Lift, LiftId, Plan, Positive, Resort }
-import ./resort { Run, Shift, SignTiming, Station, StationId, Wave }
+import ./resort { ChairsPerHour, Gate, GuestCount, Habits, Level, Lift, LiftId, Plan, Positive }
+import ./resort { Resort, Run, Shift, SignTiming, Station, StationId, Wave, Waves, max_guests }
 
 pub data Invalid { message: Text }
 
@@ -38,7 +38,7 @@ data LiftEntry {
 }
 
 data RunEntry { name: Name, from: Name, to: Name, level: Level, minutes: TravelMinutes }
-data WaveEntry { station: Name, from: TimeOfDay, until: TimeOfDay, guests: Count }
+data WaveEntry { station: Name, from: TimeOfDay, until: TimeOfDay, guests: GuestCount }
 
 data PlanEntry {
   name: Name,
@@ -68,7 +68,8 @@ pub fn parse(text: Str) -> Resort {
 
   resort.lifts = file.lifts.map(entry => to_lift(entry, resort))
   resort.runs = file.runs.map(entry => to_run(entry, resort))
-  resort.arrivals = file.arrivals.map(entry => to_wave(entry, resort))
+  resort.arrivals = Waves.of(file.arrivals.map(entry => to_wave(entry, resort)))
+    else fail Invalid { message: "arrivals: guests must total at most {max_guests}" }
   resort.plans = file.plans.map(entry => to_plan(entry, resort))
   resort
 }

@@ -76,6 +76,16 @@ test "a bad value is refused with its place in the file" {
   expect complaint(`"Valley"`, `"\u001b[2J"`) == "name: can't hold a control character"
 }
 
+test "a million guests are allowed, in one wave or several, and no more" {
+  second_wave = `"guests": 999999}, {"station": "Bowl", "from": "09:00", "until": "09:00", `
+  expect complaint(`"guests": 100`, `"guests": 1000000`) == "accepted"
+  expect complaint(`"guests": 100`, second_wave + `"guests": 1`) == "accepted"
+  expect complaint(`"guests": 100`, second_wave + `"guests": 2`)
+    == "arrivals: guests must total at most 1000000"
+  expect complaint(`"guests": 100`, "\"guests\": {each(1_000_001, 4_000_000_000, 4_000_000_001)}")
+    == "arrivals[0].guests: must be 0 to 1000000"
+}
+
 fn shift_json(attendant: Str, lift: Str, from: Str, until: Str) -> Text {
   "\{\"attendant\": \"{attendant}\", \"lift\": \"{lift}\", \"from\": \"{from}\", "
     + "\"until\": \"{until}\", \"gate\": \{\"look_ahead\": 1}}"

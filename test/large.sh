@@ -84,3 +84,8 @@ for riders in 1 4000000000; do
   sed "s/\"singles_lane\": true/&, \"riders_per_chair\": $riders/" extreme.json > held.json
   "$PROGRAM" day held.json | grep -F '2,000 guests'
 done
+
+# The most guests and the most days that are allowed.
+sed 's/"guests": 1100/"guests": 998600/' "$(dirname "$0")/../examples/alp-sura.json" > million.json
+"$PROGRAM" day million.json | grep -F '1,000,000 guests'
+"$PROGRAM" compare "$(dirname "$0")/data/emptier.json" --days 10000 | grep -F 'chairs emptier.'
