@@ -324,3 +324,16 @@ test "a plan's hours, lateness and overtime add up its shifts, on an average day
 
   expect late_plans > 0
 }
+
+// Each day has the seats of about 30 of the largest lifts, and the waits of a million guests for
+// one seat an hour.
+test "the most days of the largest figures add up, though their totals don't fit an Int" {
+  waiting = Waiting { seconds: 1_800_000_000_000_000, waits: 1_000_000 }
+  day = Outcome { ..day_with(1_000_000), empty_seats: 10_000_000_000_000_000, waiting }
+  trial = Trial { plan: "vast", days: List.filled(10_000, day) }
+  expect row_of(overview([trial]), "vast")
+    == "vast 0% 10,000,000,000,000,000 0 30000000.0 10000.0 0.0"
+
+  halved = Trial { ..trial, days: List.filled(10_000, Outcome { ..day, riders: 500_000 }) }
+  expect effects(valley(), trial, halved).filled == :unclear
+}
