@@ -26,8 +26,8 @@ data Outcome {
 
 data Waiting { seconds: Int, waits: Int }
 
-// The seats on the chairs that left, over one or more days.
-data Seats { filled: Int, all: Int }
+// The seats on the chairs that left, over one or more days. There may be too many for an Int.
+data Seats { filled: i128, all: i128 }
 
 // One plan's outcome on each day.
 data Trial { plan: Text, days: List<Outcome> }
@@ -91,7 +91,7 @@ fn overview(trials: [Trial]) -> Text {
       plan,
       percent(seats.filled, seats.all),
       rounded_mean(seats.all - seats.filled, days.size),
-      rounded_mean(days.sum(day => day.wasted_seats), days.size),
+      rounded_mean(days.sum(day => i128(day.wasted_seats)), days.size),
       mean_minutes(days.map(day => day.waiting)),
       ratio(seats.filled, days.sum(day => day.guests)),
       mean_stranded(days.sum(day => day.stranded), days.size),
@@ -202,8 +202,8 @@ fn trend_of(
 }
 
 fn seats_on(days: [Outcome]) -> Seats {
-  filled = days.sum(day => day.riders)
-  Seats { filled, all: filled + days.sum(day => day.empty_seats) }
+  filled = days.sum(day => i128(day.riders))
+  Seats { filled, all: filled + days.sum(day => i128(day.empty_seats)) }
 }
 
 // A resort with no lifts fills no seats.
@@ -211,9 +211,12 @@ fn Seats.share_filled(self) -> F64 {
   if @all == 0 { 0.0 } else { F64(@filled) / F64(@all) }
 }
 
-// This uses whole numbers, since floats can put exactly one percentage point just short of it.
+// This uses whole numbers, since floats can put exactly one percentage point just short of it. It
+// divides because the product of both totals could overflow.
 fn Seats.is_a_point_fuller_than(self, other: Seats) -> Bool {
-  100 * (i128(@filled) * other.all - i128(other.filled) * @all) >= i128(@all) * other.all
+  require @all > 0 and other.all > 0
+
+  100 * (@filled * other.all - other.filled * @all) / @all >= other.all
 }
 
 // A lift that nobody came to had no queue.
@@ -222,10 +225,10 @@ fn Waiting.mean(self) -> F64 {
 }
 
 fn mean_minutes(days: [Waiting]) -> Text {
-  ratio(days.sum(day => day.seconds), 60 * days.sum(day => day.waits))
+  ratio(days.sum(day => i128(day.seconds)), 60 * days.sum(day => day.waits))
 }
 
-fn rounded_mean(total: Int, days: Int) -> Text { ((total + days / 2) / days).with_commas() }
+fn rounded_mean(total: i128, days: Int) -> Text { Int((total + days / 2) / days).with_commas() }
 
 // A reader takes 0.0 to mean that the plan strands nobody, so a rare stranding isn't rounded away.
 fn mean_stranded(total: Int, days: Int) -> Text {

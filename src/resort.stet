@@ -4,7 +4,7 @@ import json { Json }
 
 pub const seconds_per_hour = 3600
 
-const max_count = 4_000_000_000   // Small enough that totals can't overflow.
+const max_count = 4_000_000_000   // Small enough that a day's totals can't overflow.
 pub const max_guests = 1_000_000  // All of a day's guests are held in memory.
 
 pub type Count = Int where 0 <= it <= max_count

@@ -9,11 +9,11 @@ pub fn clock(time: Int) -> Text {
 expect clock(9 * 3600 + 65) == "09:01:05" and clock(24 * 3600 + 600) == "24:10:00"
 
 // Returns a dash if there's nothing to divide by, as with the mean of no waits.
-pub fn ratio(part: Int, whole: Int) -> Text {
+pub fn ratio(part: i128, whole: i128) -> Text {
   if whole == 0 { "-" } else { (F64(part) / F64(whole)).to_fixed(1) }
 }
 
-pub fn percent(part: Int, whole: Int) -> Text {
+pub fn percent(part: i128, whole: i128) -> Text {
   if whole == 0 { "-" } else { "{(100.0 * F64(part) / F64(whole)).to_fixed(0)}%" }
 }
 
