@@ -1,8 +1,5 @@
 # Notes
 
-## Open questions
-- **May `riders_per_chair` split a party that fits the lift's seats?** Its ticket loads each chair only up to that number, but rule 2, which is from SPEC.md, forbids splitting five friends at a six-seater that's held to four. Rule 2 is kept, so unless they agreed to use the singles lane, they ride together and that chair goes over the number. A low number therefore holds a lift back less than it suggests. To make it strict, the owner would have to change rule 2.
-
 ## Rules that must always hold
 1. A chair never carries more skiers than it has seats.
 2. A party that fits on one chair is split only if it agreed to use the singles lane.

@@ -102,6 +102,12 @@ A plan's shifts may touch, but not overlap for one lift or one attendant. If the
 
 **"Extra rides per hour" is `-` if a plan's usual gate differs from the first plan's at any lift,** since its shifts would be credited with that gate's rides. A key that's left out counts as its default, and so does a `riders_per_chair` at or above that lift's seats. To get the figure, put a copy of the plan first in the file, with another name and no `shifts`.
 
+**Nobody changes lanes,** so a singles lane that gets no seats can hold guests for hours. That happens if the main lane fills every chair, as pairs who share do, and `singles_first_every` isn't set.
+
+**Many small waves make parties smaller than those listed.** A wave brings exactly its number of guests, so its last party is cut down to fit. With only fours listed, each wave of 25 ends with a lone skier, who always agrees to the singles lane.
+
+**A tie between lifts goes to the first listed,** which matters without a whim. With `whim_minutes` at 0 on a quiet day, the order of `lifts` can decide where people ski.
+
 [NOTES.md](NOTES.md) has the finer rules, such as what happens at closing time.
 
 ## What's proved, and what's tested

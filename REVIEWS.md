@@ -1,5 +1,7 @@
 # Reviews
 
+Each review describes the program at the commit that it names. Both bugs below have since been fixed, and the owner has decided every question, as README.md and NOTES.md now say.
+
 ## 2027-01-07, at 2e904db
 One bug was found. The program wasn't changed.
 
