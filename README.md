@@ -56,7 +56,7 @@ If a plan strands a different total of guests than the first, its verdict says s
 
       More guests got no ride (9,341 against 0 in all)
 
-A day with 60 lifts and 50,000 guests takes about two seconds.
+A day with 60 lifts and 50,000 guests takes about two seconds. Time and memory grow with the number of rides: a million guests who ride 20 times each take about 20 seconds and 1.4 GB, and `compare` runs a day on each core.
 
 ## The resort file
 It's JSON, so start from a copy of [examples/alp-sura.json](examples/alp-sura.json). Times are written as `"08:30"`, and fall within one day.
@@ -129,7 +129,7 @@ A plan's shifts may touch, but not overlap for one lift or one attendant. If the
 
 **Proved about guests:**
 - Nobody is sent down a run above their ability.
-- A party only takes a lift that goes downhill, or back to where it has been since its last run, as a step on its way home. Keeping track of where it has been is only tested, and so is that a lift that it picks leads to skiing.
+- A party only takes a lift that goes downhill, or back to where it has been since its last run, if it's away from home and its search for a way home chose that lift. Keeping track of where it has been is only tested, and so is that a lift that it picks leads to skiing.
 - A party whose day ends away from home ends it as stranded, and never as home.
 - A party is only stranded if one of its skiers has no way home from where it then stands: no chain of lifts that they could join before closing and of runs within their ability, even at top speed and with no queues. [src/journey.stet](src/journey.stet) defines that.
 - The guests who are drawn for a day depend on the file and the seed, and not on which plan is tried. That the day is then run with just those guests is only tested.
