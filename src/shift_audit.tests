@@ -1,5 +1,5 @@
 // Works a plan's shifts again, second by second, and holds a day's starts and ends to the rules in
-// NOTES.md. It uses none of the simulation's logic.
+// README.md and NOTES.md. It uses none of the simulation's logic.
 import ./events { Event }
 import ./resort { Gate, LiftId, Plan, Shift }
 
