@@ -266,3 +266,47 @@ test "compare refuses more than 10,000 days" with scenarios {
       == refusal("--days must be 1 to 10000 (see --help)")
   })
 }
+
+test "check outlines a file with exactly a million guests" with scenarios {
+  with_tool(() => {
+    write_file("resort.json", data_file("a-million-guests.json"))
+    expect run_command("check resort.json")
+      == CommandResult { stdout: "Hill: 1 lift, 1 run, 1,000,000 guests, 2 plans\n" }
+  })
+}
+
+test "five friends ride whole at a gate that's held to four" with scenarios {
+  expect_output(
+    "day --plan held --seed 7",
+    "five-friends-held-to-four.json",
+    "five-friends-held-to-four.txt",
+  )
+}
+
+test "day lists stranded guests, with the times of the first and the last" with scenarios {
+  expect_output("day", "stranded-below-link.json", "stranded-below-link.txt")
+}
+
+test "a verdict says that a plan clearly strands fewer" with scenarios {
+  expect_output("compare --days 2", "stranded-below-link.json", "stranded-below-link-compared.txt")
+}
+
+test "a verdict says that a plan merely moves the queues" with scenarios {
+  expect_output("compare --days 2", "queue-moves-uphill.json", "queue-moves-uphill-compared.txt")
+}
+
+test "one day gives no verdict, and a tiny loss of rides shows as 0.0" with scenarios {
+  expect_output("compare --days 1", "tiny-loss-of-rides.json", "tiny-loss-of-rides-compared.txt")
+}
+
+test "a tie goes to the first lift listed, whose name needs quoting" with scenarios {
+  expect_output("moves", "tie-between-lifts.json", "tie-between-lifts.csv")
+}
+
+test "check refuses a riders_per_chair of null" with scenarios {
+  with_tool(() => {
+    write_file("resort.json", data_file("null-riders-per-chair.json"))
+    expect run_command("check resort.json")
+      == refusal("resort.json: plans[0].gate.riders_per_chair: is null")
+  })
+}
