@@ -61,13 +61,13 @@ fn Audit.check_move(self, guest: Guest, party: Party, last: Sighting, next: Sigh
   elapsed = next.since - last.since
   match (last.place, next.place) {
     (:station(station), :queue(id, lane)) => {
-      expect @resort.lifts[id].bottom == station and next.since < @resort.lifts[id].closes
+      expect @resort.lifts[id].start == station and next.since < @resort.lifts[id].closes
       expect lane == :main
         or (party.agrees_to_singles and admits_singles(@plan, @spans, id, next.since))
     }
     (:queue(id, _), :chair(boarded)) => expect id == boarded
     (:chair(id), :station(station)) => {
-      expect (station, elapsed) == (@resort.lifts[id].top, @resort.lifts[id].ride_seconds)
+      expect (station, elapsed) == (@resort.lifts[id].end, @resort.lifts[id].ride_seconds)
     }
     (:station(station), :run(id)) => {
       expect @resort.runs[id].top == station and Int(@resort.runs[id].level) <= Int(guest.ability)
@@ -144,8 +144,8 @@ fn Audit.could_get_home(
   })
 
   by_run or @resort.lifts.any(lift => {
-    lift.bottom == station
+    lift.start == station
       and time < lift.closes
-      and @could_get_home(party, lift.top, max(time, lift.opens) + lift.ride_seconds, path)
+      and @could_get_home(party, lift.end, max(time, lift.opens) + lift.ride_seconds, path)
   })
 }

@@ -52,13 +52,13 @@ pub spec fn is_open(map: PisteMap, step: Step, time: Int) -> Bool {
 
 pub spec fn rides_onward(map: PisteMap, here: Situation, id: LiftId) -> Bool {
   lift = map.resort.lifts.get(Int(id)) else return false
-  is_level_or_uphill(map, id) and not here.visited.has(lift.top)
+  is_level_or_uphill(map, id) and not here.visited.has(lift.end)
 }
 
 spec fn is_level_or_uphill(map: PisteMap, id: LiftId) -> Bool {
   lift = map.resort.lifts.get(Int(id)) else return false
-  start = map.resort.stations.get(Int(lift.bottom)) else return false
-  end = map.resort.stations.get(Int(lift.top)) else return false
+  start = map.resort.stations.get(Int(lift.start)) else return false
+  end = map.resort.stations.get(Int(lift.end)) else return false
   end.altitude >= start.altitude
 }
 
@@ -108,7 +108,7 @@ fn lifts_by_appeal(
     // A lift that goes downhill is only a way home.
     if map.goes_downhill(lift) { continue }
 
-    joins = here.now + (map.ski_seconds(here.station, lift.bottom, here.ability) else continue)
+    joins = here.now + (map.ski_seconds(here.station, lift.start, here.ability) else continue)
     whim = rng.between(0, map.resort.guests.whim_minutes * 60)
     ranked.push((map.boarding_time(id, joins, outlook) - joins + whim, id))
   }
@@ -130,7 +130,7 @@ fn joining_time(
     return if other == lift { here.now } else { none }
   }
 
-  rest = try map.ski_seconds(map.end_of(step), map.resort.lifts[lift].bottom, here.ability)
+  rest = try map.ski_seconds(map.end_of(step), map.resort.lifts[lift].start, here.ability)
   (try map.end_time(step, here.now, outlook)) + rest
 }
 
@@ -157,11 +157,11 @@ fn leads_to_skiing(
   lift = map.resort.lifts[id]
 
   // Most lifts end at a run, and need no search.
-  if map.has_run_from(lift.top, here.ability) { return true }
+  if map.has_run_from(lift.end, here.ability) { return true }
 
   arrives = map.end_time(:ride(id), joins, outlook) else return false
-  onward = Outlook { ..outlook, away_from: lift.bottom }
-  times = map.earliest_times(lift.top, arrives, here.ability, onward)
+  onward = Outlook { ..outlook, away_from: lift.start }
+  times = map.earliest_times(lift.end, arrives, here.ability, onward)
   for station: StationId, _ in map.resort.stations {
     if times[station] is not none and map.has_run_from(station, here.ability) { return true }
   }

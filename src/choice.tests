@@ -91,7 +91,7 @@ test "if no way home has the whole margin, a party takes the one with the most t
   var resort = short_cut()
   resort.runs.retain(run => run.name != "Road")
   edit front = resort.lifts[0]
-  front = Lift { ..front, bottom: front.top, top: front.bottom, ride_seconds: at(0, 30) }
+  front = Lift { ..front, start: front.end, end: front.start, ride_seconds: at(0, 30) }
 
   scene = Scene { station: "Peak", now: at(15, 46), heads_home: at(15, 0) }
   expect choices(scene, resort) == "Front"
@@ -110,8 +110,8 @@ fn two_lifts_home() -> Resort {
   resort.runs.retain(run => run.name != "Road")
   resort.stations.push(Station { name: "Ridge", altitude: 2100 })
   (ridge, front) = (samples.station(resort, "Ridge"), resort.lifts[0])
-  resort.lifts[0] = Lift { ..front, bottom: front.top, top: ridge }
-  resort.lifts.push(Lift { ..front, name: "Link", bottom: ridge, top: front.bottom })
+  resort.lifts[0] = Lift { ..front, start: front.end, end: ridge }
+  resort.lifts.push(Lift { ..front, name: "Link", start: ridge, end: front.start })
   resort
 }
 
@@ -154,7 +154,7 @@ test "a lift that's level is ridden for fun, like one that climbs" {
   var flat = valley()
   (village, bowl) = (samples.station(flat, "Village"), samples.station(flat, "Bowl"))
   flat.stations[bowl].altitude = flat.stations[village].altitude
-  flat.lifts[samples.lift(flat, "Front")].top = bowl
+  flat.lifts[samples.lift(flat, "Front")].end = bowl
   expect choices(Scene { station: "Village", now: at(10, 0) }, flat) == "Front"
 }
 
@@ -169,8 +169,8 @@ test "a party only rides back to where it has been if it skis first, or is headi
 fn two_lifts_up() -> Resort {
   var resort = valley()
   (bowl, front) = (samples.station(resort, "Bowl"), resort.lifts[0])
-  resort.lifts[0].top = bowl
-  resort.lifts.push(Lift { ..front, name: "Down", bottom: bowl, top: front.bottom })
+  resort.lifts[0].end = bowl
+  resort.lifts.push(Lift { ..front, name: "Down", start: bowl, end: front.start })
   resort
 }
 
@@ -193,6 +193,6 @@ test "a lift doesn't lead to skiing by way of its own start" {
   // The bowl is now a level dead end, and the back lift goes up from the village.
   var resort = two_lifts_up()
   resort.stations[samples.station(resort, "Bowl")].altitude = 1000
-  resort.lifts[1].bottom = samples.station(resort, "Village")
+  resort.lifts[1].start = samples.station(resort, "Village")
   expect choices(Scene { station: "Village", now: at(10, 0), back: 30 }, resort) == "Back"
 }

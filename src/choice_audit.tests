@@ -75,14 +75,14 @@ fn Crossroads.outings(self) -> List<Outing> {
   careful = Guess { waits: @signs, margin: 60 * @resort.guests.margin_minutes }
   var outings = List<Outing>()
   for id: LiftId, lift in @resort.lifts {
-    if @descends(lift) or (lift.bottom == @station and @rode_from.has(lift.top)) { continue }
-    soonest = @now + (@ski_seconds(@station, lift.bottom) else continue)
+    if @descends(lift) or (lift.start == @station and @rode_from.has(lift.end)) { continue }
+    soonest = @now + (@ski_seconds(@station, lift.start) else continue)
     wait = max(lift.opens - soonest, 0) + @signs[Int(id)]
     for (move, joins) in @ways_to(id) {
       if max(joins, lift.opens) + @signs[Int(id)] >= @party.heads_home { continue }
-      (top, time) = @after(:queue(id), joins, careful) else continue
-      if not @finds_a_run(top, time, careful, [lift.bottom]) { continue }
-      if @time_home(top, time, careful) is not none { outings.push(Outing { move, wait }) }
+      (end, time) = @after(:queue(id), joins, careful) else continue
+      if not @finds_a_run(end, time, careful, [lift.start]) { continue }
+      if @time_home(end, time, careful) is not none { outings.push(Outing { move, wait }) }
     }
   }
 
@@ -90,7 +90,7 @@ fn Crossroads.outings(self) -> List<Outing> {
 }
 
 fn Crossroads.descends(self, lift: Lift) -> Bool {
-  @resort.stations[lift.top].altitude < @resort.stations[lift.bottom].altitude
+  @resort.stations[lift.end].altitude < @resort.stations[lift.start].altitude
 }
 
 // Tries every chain of level or uphill lifts that keeps away from the visited stations.
@@ -111,11 +111,11 @@ fn Crossroads.finds_a_run(
 
 // Lists each first move toward a lift, with when the party would then join its queue.
 fn Crossroads.ways_to(self, id: LiftId) -> List<(Move, Int)> {
-  bottom = @resort.lifts[id].bottom
-  if bottom == @station { return [(:queue(id), @now)] }
+  start = @resort.lifts[id].start
+  if start == @station { return [(:queue(id), @now)] }
   @moves_from(@station).filter_map(move => {
     :ski(run) = move else return none
-    rest = try @ski_seconds(@resort.runs[run].bottom, bottom)
+    rest = try @ski_seconds(@resort.runs[run].bottom, start)
     (move, @now + @resort.runs[run].seconds + rest)
   })
 }
@@ -184,7 +184,7 @@ fn Crossroads.moves_from(self, station: StationId) -> List<Move> {
   }
 
   for id: LiftId, lift in @resort.lifts {
-    if lift.bottom == station { moves.push(:queue(id)) }
+    if lift.start == station { moves.push(:queue(id)) }
   }
 
   moves
@@ -201,7 +201,7 @@ fn Crossroads.after(self, move: Move, time: Int, guess: Guess) -> (StationId, In
       lift = @resort.lifts[id]
       if lift.closes - time <= guess.margin { return none }
       boards = max(time, lift.opens) + guess.waits[Int(id)]
-      (lift.top, boards + lift.ride_seconds)
+      (lift.end, boards + lift.ride_seconds)
     }
     :leave | :stranded => none
   }

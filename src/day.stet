@@ -123,7 +123,7 @@ fn Day.perform(edit self, take task: Task) {
   match take task {
     :reach(skier, station) => @reach(skier, station)
     :load_chair(lift, number) => @load_chair(lift, number)
-    :unload_chair(lift, chair) => @all_reach(chair.unload(), @map.resort.lifts[lift].top)
+    :unload_chair(lift, chair) => @all_reach(chair.unload(), @map.resort.lifts[lift].end)
     :measure_queue(lift) => @measure_queue(lift)
     :post_sign(lift, wait) => @post_sign(lift, wait)
     :change_shifts => @change_shifts()

@@ -81,8 +81,8 @@ fn stranded_with_sign_delay(delay_minutes: u8) -> Int {
   sample.stations.push(Station { name: "Shelf", altitude: 1900 })
   (shelf, back) = (samples.station(sample, "Shelf"), sample.lifts[1])
   closes = back.closes + back.ride_seconds
-  sample.lifts[1].top = shelf
-  sample.lifts.push(Lift { ..back, name: "Link", bottom: shelf, ride_seconds: 6, closes })
+  sample.lifts[1].end = shelf
+  sample.lifts.push(Lift { ..back, name: "Link", start: shelf, ride_seconds: 6, closes })
   sample.lifts[2].chairs_per_hour = 3600
   sample.plans[0].gates = SideTable<LiftId, Gate>.filled(sample.lifts, Gate {})
   stranded_guests(sample)
@@ -216,7 +216,7 @@ test "every rule holds all day where lifts are level or run both ways" {
     for (_, event) in log {
       :moved(_, :chair(id)) = event else continue
       lift = sample.lifts[id]
-      climb = sample.stations[lift.top].altitude - sample.stations[lift.bottom].altitude
+      climb = sample.stations[lift.end].altitude - sample.stations[lift.start].altitude
       if climb == 0 { level_rides += 1 } else if climb < 0 { downhill_rides += 1 }
     }
   }
@@ -239,9 +239,9 @@ test "nobody rides with nothing to ski, or sets out the same way twice without s
       expect sample.runs.any(run => Int(run.level) <= Int(guest.ability))
 
       lift = sample.lifts[id]
-      if lift.bottom != drawn.parties[guest.party].home { continue }
-      expect not set_out_for[guest.id].has(lift.top)
-      set_out_for[guest.id].push(lift.top)
+      if lift.start != drawn.parties[guest.party].home { continue }
+      expect not set_out_for[guest.id].has(lift.end)
+      set_out_for[guest.id].push(lift.end)
     }
   }
 }

@@ -28,8 +28,8 @@ pub spec fn after_leg(resort: Resort, who: Traveler, from: Stop, leg: Leg) -> St
     }
     :ride(id) => {
       lift = try resort.lifts.get(Int(id))
-      if lift.bottom != from.station or leg.begins >= lift.closes { return none }
-      Stop { station: lift.top, time: max(leg.begins, lift.opens) + lift.ride_seconds }
+      if lift.start != from.station or leg.begins >= lift.closes { return none }
+      Stop { station: lift.end, time: max(leg.begins, lift.opens) + lift.ride_seconds }
     }
   }
 }

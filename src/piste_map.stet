@@ -22,7 +22,7 @@ pub type PisteMap {
 spec fn start_of(resort: Resort, step: Step) -> StationId? {
   match step {
     :ski(id) => (try resort.runs.get(Int(id))).top
-    :ride(id) => (try resort.lifts.get(Int(id))).bottom
+    :ride(id) => (try resort.lifts.get(Int(id))).start
   }
 }
 
@@ -59,7 +59,7 @@ pub fn PisteMap.new(resort: Resort) -> PisteMap {
     steps[run.top].push(:ski(id))
   }
 
-  for id: LiftId, lift in resort.lifts { steps[lift.bottom].push(:ride(id)) }
+  for id: LiftId, lift in resort.lifts { steps[lift.start].push(:ride(id)) }
 
   var map = PisteMap { resort, steps, ski_times: [] }
   waits = no_waits(resort)
@@ -98,12 +98,12 @@ pub fn PisteMap.has_run_from(self, station: StationId, ability: Level) -> Bool {
 pub fn PisteMap.end_of(self, step: Step) -> StationId {
   match step {
     :ski(run) => @resort.runs[run].bottom
-    :ride(lift) => @resort.lifts[lift].top
+    :ride(lift) => @resort.lifts[lift].end
   }
 }
 
 pub fn PisteMap.goes_downhill(self, lift: Lift) -> Bool {
-  @resort.stations[lift.top].altitude < @resort.stations[lift.bottom].altitude
+  @resort.stations[lift.end].altitude < @resort.stations[lift.start].altitude
 }
 
 // Returns when a step that's begun now would end, or none if the outlook rules out its lift.
@@ -114,7 +114,7 @@ pub fn PisteMap.end_time(self, step: Step, now: Int, outlook: Outlook) -> Int? {
     :ride(id) => {
       lift = @resort.lifts[id]
       if now + outlook.margin >= lift.closes { return none }
-      if outlook.away_from is some(start) and (lift.top == start or @goes_downhill(lift)) {
+      if outlook.away_from is some(start) and (lift.end == start or @goes_downhill(lift)) {
         return none
       }
 

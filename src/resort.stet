@@ -40,10 +40,11 @@ pub data Resort {
 
 pub data Station { name: Text, altitude: Int }
 
+// A lift may go uphill, stay level or go downhill.
 pub data Lift {
   name: Text,
-  bottom: StationId,
-  top: StationId,
+  start: StationId,
+  end: StationId,
   seats: Positive,
   chairs_per_hour: ChairsPerHour,
   ride_seconds: Positive,

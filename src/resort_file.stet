@@ -84,9 +84,9 @@ fn check_unique(kind: Str, names: [Name]) {
 
 fn to_lift(entry: LiftEntry, resort: Resort) -> Lift {
   owner = "lift \"{entry.name}\""
-  bottom = find_station(resort, entry.from, owner)
-  top = find_station(resort, entry.to, owner)
-  if bottom == top { fail Invalid { message: "{owner} ends where it starts" } }
+  start = find_station(resort, entry.from, owner)
+  end = find_station(resort, entry.to, owner)
+  if start == end { fail Invalid { message: "{owner} ends where it starts" } }
 
   opens = second_of_day(entry.opens)
   closes = second_of_day(entry.closes)
@@ -96,8 +96,8 @@ fn to_lift(entry: LiftEntry, resort: Resort) -> Lift {
 
   Lift {
     name: entry.name,
-    bottom,
-    top,
+    start,
+    end,
     seats: entry.seats,
     chairs_per_hour: entry.chairs_per_hour,
     ride_seconds: to_seconds(entry.minutes),

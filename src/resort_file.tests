@@ -11,7 +11,7 @@ fn complaint(original: Str, edited: Str) -> Text {
 test "times and minutes become seconds" {
   back = valley().lifts[1]
   expect (back.opens, back.closes, back.ride_seconds) == (at(9, 30), at(11, 0), 270)
-  expect (Int(back.bottom), Int(back.top)) == (1, 2)
+  expect (Int(back.start), Int(back.end)) == (1, 2)
 }
 
 test "minutes are rounded to the nearest second" {

@@ -71,7 +71,7 @@ pub fn random_resort(seed: Int) -> Resort {
   made.lifts = List.filled_by(rng.between(1, 5), i => random_lift("l{i}", made, edit rng))
   made.runs = List.filled_by(rng.between(0, 8), i => random_run("r{i}", made, edit rng))
   made.arrivals = List.filled_by(2, _ => Wave {
-    station: made.lifts[rng.below(made.lifts.size)].bottom,
+    station: made.lifts[rng.below(made.lifts.size)].start,
     starts: at(9, 0),
     ends: at(9, rng.below(60)),
     guests: rng.below(60),
@@ -101,7 +101,7 @@ pub fn random_staffed_resort(seed: Int) -> Resort {
     made.lifts[id].chairs_per_hour = 60 / rng.between(1, 3)
     if rng.chance(0.6) { made.plans[0].gates[id] = Gate {} }
     starts = at(9, 5 * rng.below(12))
-    made.arrivals.push(Wave { station: made.lifts[id].bottom, starts, ends: starts, guests: 20 })
+    made.arrivals.push(Wave { station: made.lifts[id].start, starts, ends: starts, guests: 20 })
   }
 
   for _ in 0..40 {
@@ -154,7 +154,7 @@ pub fn random_linked_resort(seed: Int) -> Resort {
   for there in copy made.lifts {
     back = random_lift("{there.name} back", made, edit rng)
     if rng.chance(0.7) {
-      made.lifts.push(Lift { ..back, bottom: there.top, top: there.bottom })
+      made.lifts.push(Lift { ..back, start: there.end, end: there.start })
     }
   }
 
@@ -177,7 +177,7 @@ pub fn random_resort_without_queues(seed: Int) -> Resort {
     closes: at(11, rng.below(120)),
   })
 
-  made.lifts[0] = Lift { ..made.lifts[0], bottom: home, top: peak, closes: at(13, 0) }
+  made.lifts[0] = Lift { ..made.lifts[0], start: home, end: peak, closes: at(13, 0) }
   made.runs = List.filled_by(12, i => Run {
     ..random_run("r{i}", made, edit rng),
     level: :blue,
@@ -202,12 +202,12 @@ fn random_pair(made: Resort, edit rng: Rng) -> (StationId, StationId) {
 
 fn random_lift(name: Str, made: Resort, edit rng: Rng) -> Lift {
   (low, high) = random_pair(made, edit rng)
-  (bottom, top) = if rng.chance(0.85) { (low, high) } else { (high, low) }
+  (start, end) = if rng.chance(0.85) { (low, high) } else { (high, low) }
   opens = at(9, rng.below(45))
   Lift {
     name,
-    bottom,
-    top,
+    start,
+    end,
     seats: rng.between(1, 6),
     chairs_per_hour: rng.between(5, 100),
     ride_seconds: rng.between(6, 400),
