@@ -84,7 +84,7 @@ fn step_to_next_lift(map: PisteMap, here: Situation, edit rng: Rng) -> Step? {
       joins = joining_time(map, here, step, lift, careful) else continue
       if step is :ride(_) and here.visited.has(map.end_of(step)) { continue }
       if has_time_for(map, here, lift, joins, careful)
-          and leads_to_skiing(map, here, lift, joins, careful) {
+          and map.leads_to_skiing(lift, joins, here.ability, careful) {
         return step
       }
     }
@@ -144,29 +144,6 @@ fn has_time_for(
 ) -> Bool {
   map.boarding_time(lift, joins, outlook) < here.party.heads_home
     and time_home(map, here, :ride(lift), joins, outlook) is not none
-}
-
-// Whether a run that the party can ski starts at this lift's far end, or more lifts lead on to one.
-fn leads_to_skiing(
-  map: PisteMap,
-  here: Situation,
-  id: LiftId,
-  joins: Int,
-  outlook: Outlook,
-) -> Bool {
-  lift = map.resort.lifts[id]
-
-  // Most lifts end at a run, and need no search.
-  if map.has_run_from(lift.end, here.ability) { return true }
-
-  arrives = map.end_time(:ride(id), joins, outlook) else return false
-  onward = Outlook { ..outlook, away_from: lift.start }
-  times = map.earliest_times(lift.end, arrives, here.ability, onward)
-  for station: StationId, _ in map.resort.stations {
-    if times[station] is not none and map.has_run_from(station, here.ability) { return true }
-  }
-
-  false
 }
 
 // Returns the first step of the quickest way home that keeps as much of the party's margin as any

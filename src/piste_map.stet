@@ -37,14 +37,11 @@ pub data Outlook {
   speed: Speed = 100,
   // How long before a lift closes they want to have joined its queue.
   margin: Size = 0,
-  // If they're riding away from this station to find a run, they take no lift back to it, and none
-  // that goes downhill.
-  away_from: StationId? = none,
 }
 
 // They'd take any lift until it closes, and expect no queues.
 pub spec fn Outlook.is_unhindered(self) -> Bool {
-  @margin == 0 and @away_from is none and every wait in @waits.items { wait == 0 }
+  @margin == 0 and every wait in @waits.items { wait == 0 }
 }
 
 const midnight = 24 * seconds_per_hour
@@ -91,7 +88,7 @@ pub fn PisteMap.allows(self, step: Step, ability: Level) -> Bool {
   }
 }
 
-pub fn PisteMap.has_run_from(self, station: StationId, ability: Level) -> Bool {
+fn PisteMap.has_run_from(self, station: StationId, ability: Level) -> Bool {
   @steps[station].any(step => step is :ski(_) and @allows(step, ability))
 }
 
@@ -114,10 +111,6 @@ pub fn PisteMap.end_time(self, step: Step, now: Int, outlook: Outlook) -> Int? {
     :ride(id) => {
       lift = @resort.lifts[id]
       if now + outlook.margin >= lift.closes { return none }
-      if outlook.away_from is some(start) and (lift.end == start or @goes_downhill(lift)) {
-        return none
-      }
-
       @boarding_time(id, now, outlook) + lift.ride_seconds
     }
   }
@@ -130,6 +123,40 @@ pub fn PisteMap.boarding_time(self, lift: LiftId, joins: Int, outlook: Outlook) 
 // Returns the map's time for the quickest way by runs alone, or none if there's no such way.
 pub fn PisteMap.ski_seconds(self, start: StationId, goal: StationId, ability: Level) -> Int? {
   (try @ski_times[Int(ability)][Int(start)][goal]) - midnight
+}
+
+// Whether a run within this ability starts at the lift's end, or more lifts lead on to one in time.
+// None of those may go downhill, or back to this lift's start.
+pub fn PisteMap.leads_to_skiing(
+  self,
+  id: LiftId,
+  joins: Int,
+  ability: Level,
+  outlook: Outlook,
+) -> Bool {
+  first = @resort.lifts[id]
+
+  // Most lifts end at a run, and need no search.
+  if @has_run_from(first.end, ability) { return true }
+
+  arrives = @end_time(:ride(id), joins, outlook) else return false
+  var is_reached = SideTable<StationId, Bool>.filled(@resort.stations, false)
+  var frontier = Heap<(Int, StationId)>()
+  frontier.push((arrives, first.end), (a, b) => a.0 < b.0)
+  while frontier.pop((a, b) => a.0 < b.0) is some((time, station)) {
+    if is_reached[station] { continue }  // It was reached sooner by another way.
+    if @has_run_from(station, ability) { return true }
+    is_reached[station] = true
+    for step in @steps[station] {
+      :ride(next) = step else continue
+      lift = @resort.lifts[next]
+      if @goes_downhill(lift) or lift.end == first.start { continue }
+      ends = @end_time(step, time, outlook) else continue
+      frontier.push((ends, lift.end), (a, b) => a.0 < b.0)
+    }
+  }
+
+  false
 }
 
 // Returns the soonest that a party could be at each station, by Dijkstra's algorithm. That's sound
