@@ -3,7 +3,7 @@ import random { Rng }
 import ./crowd { Party, top_speed }
 import ./journey { Leg, Stop, Traveler, after_leg, is_cut_off, leads_to }
 import ./piste_map { Outlook, PisteMap, Step, no_waits }
-import ./resort { Level, LiftId, StationId }
+import ./resort { Level, Lift, LiftId, StationId }
 
 pub type Choice = go(Step) | leave | stranded
 
@@ -80,21 +80,45 @@ fn step_to_next_lift(map: PisteMap, here: Situation, edit rng: Rng) -> Step? {
   rng.shuffle(edit steps)
   for lift in lifts_by_appeal(map, here, careful, edit rng) {
     for step in steps {
-      if not map.allows(step, here.ability) { continue }
-      joins = joining_time(map, here, step, lift, careful) else continue
-      if step is :ride(_) and here.visited.has(map.end_of(step)) { continue }
-      if has_time_for(map, here, lift, joins, careful)
-          and map.leads_to_skiing(lift, joins, here.ability, careful) {
-        return step
-      }
+      if would_pick(map, here, lift, step, careful) { return step }
     }
   }
 
   none
 }
 
-// Lists the lifts that the party can ski to, shortest wait first. A random whim is added to each
-// wait, or else everyone would make for the same lift.
+// A party rides a lift for fun only if it would both consider it and pick it. Every condition is in
+// one of these two functions.
+//
+// Don't move a condition from one to the other. A whim is drawn for each lift that's considered, so
+// that would change all of the party's later luck, and a seed would no longer give the same day.
+fn would_consider(map: PisteMap, here: Situation, lift: Lift) -> Bool {
+  not map.goes_downhill(lift)
+    and map.ski_seconds(here.station, lift.start, here.ability) is not none
+}
+
+// `first` is the step that the party would take now: the lift itself, or a run toward it.
+fn would_pick(map: PisteMap, here: Situation, lift: LiftId, first: Step, outlook: Outlook) -> Bool {
+  claim if result {
+    map.allows(first, here.ability) and is_open(map, first, here.now)
+  }
+
+  claim if result and first is :ride(ridden) {
+    ridden == lift and not here.visited.has(map.resort.lifts[lift].end)
+  }
+
+  if not map.allows(first, here.ability) { return false }
+  joins = joining_time(map, here, first, lift, outlook) else return false
+  rides_in_a_circle = first is :ride(_) and here.visited.has(map.end_of(first))
+  boards_within_stay = map.boarding_time(lift, joins, outlook) < here.party.heads_home
+  not rides_in_a_circle
+    and boards_within_stay
+    and time_home(map, here, :ride(lift), joins, outlook) is not none
+    and map.leads_to_skiing(lift, joins, here.ability, outlook)
+}
+
+// Lists the lifts that the party would consider, shortest wait first. A random whim is added to
+// each wait, or else everyone would make for the same lift.
 fn lifts_by_appeal(
   map: PisteMap,
   here: Situation,
@@ -105,10 +129,10 @@ fn lifts_by_appeal(
 
   var ranked = List<(Int, LiftId)>()
   for id: LiftId, lift in map.resort.lifts {
-    // A lift that goes downhill is only a way home.
-    if map.goes_downhill(lift) { continue }
-
-    joins = here.now + (map.ski_seconds(here.station, lift.start, here.ability) else continue)
+    if not would_consider(map, here, lift) { continue }
+    seconds = map.ski_seconds(here.station, lift.start, here.ability)
+      else panic("a party only considers a lift that it can ski to")
+    joins = here.now + seconds
     whim = rng.between(0, map.resort.guests.whim_minutes * 60)
     ranked.push((map.boarding_time(id, joins, outlook) - joins + whim, id))
   }
@@ -132,18 +156,6 @@ fn joining_time(
 
   rest = try map.ski_seconds(map.end_of(step), map.resort.lifts[lift].start, here.ability)
   (try map.end_time(step, here.now, outlook)) + rest
-}
-
-// A party only rides for fun if it expects to board before it wants to go, and to get home after.
-fn has_time_for(
-  map: PisteMap,
-  here: Situation,
-  lift: LiftId,
-  joins: Int,
-  outlook: Outlook,
-) -> Bool {
-  map.boarding_time(lift, joins, outlook) < here.party.heads_home
-    and time_home(map, here, :ride(lift), joins, outlook) is not none
 }
 
 // Returns the first step of the quickest way home that keeps as much of the party's margin as any
