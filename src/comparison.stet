@@ -1,36 +1,8 @@
-// Runs every plan on the same days, and sets them beside the first.
-import cores
-import ./piste_map { PisteMap }
-import ./resort { LiftId, Plan, Resort, seconds_per_hour }
-import ./tally { LiftTally, tally_day }
+// The report that sets every plan beside the first.
+import ./resort { Resort, seconds_per_hour }
+import ./trial { DayCount, Outcome, Seats, Trial, Waiting, run_trials, seats_on }
 import ./verdict { Effects, Totals, Trend, trend, verdict }
 import ./wording { labeled, percent, ratio, section }
-
-pub type DayCount = Int where 1 <= it <= 10_000  // Each day's outcome is held in memory.
-
-// What's kept of one day, since a whole Tally for each would be large.
-data Outcome {
-  guests: Int,
-  guests_with_no_ride: Int,
-  stranded: Int,
-  riders: Int,
-  empty_seats: Int,
-  wasted_seats: Int,
-  waiting: Waiting,
-  waiting_by_lift: List<Waiting>,
-  // These are totals over the plan's shifts.
-  worked_seconds: Int = 0,
-  late_seconds: Int = 0,
-  overtime_seconds: Int = 0,
-}
-
-data Waiting { seconds: Int, waits: Int }
-
-// The seats on the chairs that left, over one or more days. There may be too many for an Int.
-data Seats { filled: i128, all: i128 }
-
-// One plan's outcome on each day.
-data Trial { plan: Text, days: List<Outcome> }
 
 // A change only matters if it reaches both this share of the baseline's figure and this amount.
 // Otherwise a queue that has just moved would be judged by a steady difference of a few seconds.
@@ -39,46 +11,15 @@ data Threshold { share: F64 = 0.0, amount: F64 = 0.0 }
 const wait_threshold = Threshold { share: 0.1, amount: 15.0 }
 const no_threshold = Threshold {}
 
-// The days have consecutive seeds, so the day command can show any one of them in full. With no
-// clock or fresh random numbers to use, the same seed always gives the same report.
+// With no clock or fresh random numbers to use, the same seed always gives the same report.
 pub fn compare(resort: Resort, first_seed: u64, days: DayCount) -> Text uses tasks {
-  map = PisteMap(resort)
-  seeds = List.filled_by(days, day => i128(first_seed) + day)
-  trials = resort.plans.map(plan => Trial {
-    plan: plan.name,
-    days: cores.map(seeds, seed => outcome(map, plan, seed)),
-  })
-
+  trials = run_trials(resort, first_seed, days)
   "{resort.name}: {days.with_noun("day", "days")} from seed {first_seed}, "
     + "with the same guests under each plan\n"
     + overview(trials)
     + waits_by_lift(resort, trials)
     + shifts(resort, trials)
     + verdicts(resort, trials)
-}
-
-fn outcome(map: PisteMap, plan: Plan, seed: i128) -> Outcome {
-  tally = tally_day(map, plan, seed)
-  total = tally.all_lifts(map.resort)
-  var waiting_by_lift = List<Waiting>()
-  for id: LiftId, _ in map.resort.lifts { waiting_by_lift.push(waiting_at(tally.lifts[id])) }
-  Outcome {
-    guests: tally.crowd.guests.size,
-    guests_with_no_ride: tally.rides_by_guest.count(rides => rides == 0),
-    stranded: tally.stranded.size,
-    riders: total.riders,
-    empty_seats: total.empty_seats,
-    wasted_seats: total.wasted_seats,
-    waiting: waiting_at(total),
-    waiting_by_lift,
-    worked_seconds: tally.shifts.sum(shift => shift.worked_seconds),
-    late_seconds: tally.shifts.sum(shift => shift.late_seconds),
-    overtime_seconds: tally.shifts.sum(shift => shift.overtime_seconds),
-  }
-}
-
-fn waiting_at(lift: LiftTally) -> Waiting {
-  Waiting { seconds: lift.waits.sum(wait => wait.seconds), waits: lift.waits.size }
 }
 
 fn overview(trials: [Trial]) -> Text {
@@ -184,8 +125,8 @@ fn filled_trend(baseline: Trial, trial: Trial) -> Trend {
   daily = trend_of(baseline, trial, no_threshold, day => seats_on([day]).share_filled())
   (before, after) = (seats_on(baseline.days), seats_on(trial.days))
   match daily {
-    :rises if after.is_a_point_fuller_than(before) => :rises
-    :falls if before.is_a_point_fuller_than(after) => :falls
+    :rises if is_a_point_fuller(after, before) => :rises
+    :falls if is_a_point_fuller(before, after) => :falls
     else => :unclear
   }
 }
@@ -201,27 +142,12 @@ fn trend_of(
   trend(List.filled_by(before.size, day => after[day] - before[day]), least)
 }
 
-fn seats_on(days: [Outcome]) -> Seats {
-  filled = days.sum(day => i128(day.riders))
-  Seats { filled, all: filled + days.sum(day => i128(day.empty_seats)) }
-}
-
-// A resort with no lifts fills no seats.
-fn Seats.share_filled(self) -> F64 {
-  if @all == 0 { 0.0 } else { F64(@filled) / F64(@all) }
-}
-
 // This uses whole numbers, since floats can put exactly one percentage point just short of it. It
 // divides because the product of both totals could overflow.
-fn Seats.is_a_point_fuller_than(self, other: Seats) -> Bool {
-  require @all > 0 and other.all > 0
+fn is_a_point_fuller(seats: Seats, other: Seats) -> Bool {
+  require seats.all > 0 and other.all > 0
 
-  100 * (@filled * other.all - other.filled * @all) / @all >= other.all
-}
-
-// A lift that nobody came to had no queue.
-fn Waiting.mean(self) -> F64 {
-  if @waits == 0 { 0.0 } else { F64(@seconds) / F64(@waits) }
+  100 * (seats.filled * other.all - other.filled * seats.all) / seats.all >= other.all
 }
 
 fn mean_minutes(days: [Waiting]) -> Text {

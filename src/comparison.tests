@@ -1,7 +1,9 @@
 import random { Rng }
 import ./day { simulate_day }
-import ./resort { Gate }
+import ./piste_map { PisteMap }
+import ./resort { Gate, LiftId, Plan }
 import ./samples { parsed, random_limited_resort, random_staffed_resort, valley }
+import ./tally { tally_day }
 
 const bottleneck: Str = embed "../test/data/bottleneck.json"
 const emptier: Str = embed "../test/data/emptier.json"
@@ -106,7 +108,9 @@ test "a verdict says which way the stranded totals differ, whenever they do" (
 
 test "each day is set beside the baseline's same day" {
   baseline = Trial { plan: "before", days: [1000, 5000, 3000].map(riders => day_of_seats(riders)) }
+
   paired = Trial { plan: "after", days: [1100, 5100, 3100].map(riders => day_of_seats(riders)) }
+
   expect effects(valley(), baseline, paired).filled == :rises
   expect effects(valley(), baseline, Trial { ..paired, days: paired.days.reversed() }).filled
     == :unclear

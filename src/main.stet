@@ -2,7 +2,7 @@
 import cli
 import io
 import system
-import ./comparison { DayCount, compare }
+import ./comparison { compare }
 import ./day { simulate_day }
 import ./day_report { day_report }
 import ./journal
@@ -10,17 +10,18 @@ import ./piste_map { PisteMap }
 import ./resort { Plan, Resort }
 import ./resort_file
 import ./tally { tally_day }
+import ./trial { DayCount }
 
 // Simulates a day at a ski resort, to see whether gate rules fill chairs or merely move the queues.
 data Options { command: Command }
 
 type Command =
-  | compare(file: cli.File, Trial)  // try every plan on the same days, and judge each
-  | day(file: cli.File, OneDay)     // report on one day under one plan
-  | check(file: cli.File)           // look for mistakes in a resort file
-  | moves(file: cli.File, OneDay)   // list every move of every guest in one day, as CSV
+  | compare(file: cli.File, ManyDays)  // try every plan on the same days, and judge each
+  | day(file: cli.File, OneDay)        // report on one day under one plan
+  | check(file: cli.File)              // look for mistakes in a resort file
+  | moves(file: cli.File, OneDay)      // list every move of every guest in one day, as CSV
 
-data Trial {
+data ManyDays {
   days: DayCount = 10,  // how many days to simulate under each plan
   seed: u64 = 1,        // the first day's seed
 }
@@ -31,7 +32,7 @@ data OneDay {
 }
 
 Options is cli.Cli { command as "COMMAND" }
-Trial is cli.Cli { days as "--days N", seed as "--seed N" }
+ManyDays is cli.Cli { days as "--days N", seed as "--seed N" }
 OneDay is cli.Cli { plan as "--plan NAME", seed as "--seed N" }
 
 data BadInput { message: Text }
@@ -59,6 +60,10 @@ fn chosen_plan(resort: Resort, options: OneDay) -> Plan {
   }
 }
 
+fn print_comparison(resort: Resort, options: ManyDays) {
+  Console.print(compare(resort, options.seed, options.days).trim_end())
+}
+
 fn print_day(resort: Resort, options: OneDay) {
   plan = chosen_plan(resort, options)
   tally = tally_day(PisteMap(resort), plan, options.seed)
@@ -75,7 +80,7 @@ fn print_moves(resort: Resort, options: OneDay) {
 
 fn execute(command: Command) {
   match command {
-    :compare(file, trial) => Console.print(compare(load(file), trial.seed, trial.days).trim_end())
+    :compare(file, options) => print_comparison(load(file), options)
     :day(file, options) => print_day(load(file), options)
     :check(file) => print_outline(load(file))
     :moves(file, options) => print_moves(load(file), options)
