@@ -1,15 +1,8 @@
 // The report that sets every plan beside the first.
 import ./resort { Resort, seconds_per_hour }
-import ./trial { DayCount, Outcome, Seats, Trial, Waiting, run_trials, seats_on }
-import ./verdict { Effects, Totals, Trend, trend, verdict }
+import ./trial { DayCount, Outcome, Trial, Waiting, run_trials, seats_on }
+import ./verdict { verdicts }
 import ./wording { labeled, percent, ratio, section }
-
-// A change only matters if it reaches both this share of the baseline's figure and this amount.
-// Otherwise a queue that has just moved would be judged by a steady difference of a few seconds.
-data Threshold { share: F64 = 0.0, amount: F64 = 0.0 }
-
-const wait_threshold = Threshold { share: 0.1, amount: 15.0 }
-const no_threshold = Threshold {}
 
 // With no clock or fresh random numbers to use, the same seed always gives the same report.
 pub fn compare(resort: Resort, first_seed: u64, days: DayCount) -> Text uses tasks {
@@ -78,76 +71,6 @@ fn extra_rides_per_hour(baseline: [Outcome], days: [Outcome]) -> Text {
 
   rate = ratio(rides * seconds_per_hour, seconds)
   if rate == "-0.0" { "0.0" } else { rate }
-}
-
-fn verdicts(resort: Resort, trials: [Trial]) -> Text {
-  baseline = trials[0]
-  if trials.size < 2 or baseline.days.size < 2 {
-    return "\nA verdict takes at least two plans and two days.\n"
-  }
-
-  var text = "\nCompared with \"{baseline.plan}\"\n"
-  for trial in trials[1..] {
-    text.add(verdict(trial.plan, effects(resort, baseline, trial)))
-  }
-
-  text
-}
-
-fn effects(resort: Resort, baseline: Trial, trial: Trial) -> Effects {
-  var shorter = List<Text>(), longer = List<Text>()
-  for at, lift in resort.lifts {
-    match trend_of(baseline, trial, wait_threshold, day => day.waiting_by_lift[at].mean()) {
-      :falls => shorter.push(lift.name)
-      :rises => longer.push(lift.name)
-      :unclear => {}
-    }
-  }
-
-  Effects {
-    filled: filled_trend(baseline, trial),
-    wait: trend_of(baseline, trial, wait_threshold, day => day.waiting.mean()),
-    no_ride_in_all: totals_of(baseline, trial, day => day.guests_with_no_ride),
-    stranded: trend_of(baseline, trial, no_threshold, day => F64(day.stranded)),
-    stranded_in_all: totals_of(baseline, trial, day => day.stranded),
-    shorter,
-    longer,
-  }
-}
-
-fn totals_of(baseline: Trial, trial: Trial, figure: fn(Outcome) -> Int) -> Totals {
-  Totals { plan: trial.days.sum(figure), baseline: baseline.days.sum(figure) }
-}
-
-// A day with more chairs weighs more in the "Filled" column, so that can go against every day's own
-// share. A change only counts if they agree.
-fn filled_trend(baseline: Trial, trial: Trial) -> Trend {
-  daily = trend_of(baseline, trial, no_threshold, day => seats_on([day]).share_filled())
-  (before, after) = (seats_on(baseline.days), seats_on(trial.days))
-  match daily {
-    :rises if is_a_point_fuller(after, before) => :rises
-    :falls if is_a_point_fuller(before, after) => :falls
-    else => :unclear
-  }
-}
-
-fn trend_of(
-  baseline: Trial,
-  trial: Trial,
-  threshold: Threshold,
-  figure: fn(Outcome) -> F64,
-) -> Trend {
-  (before, after) = (baseline.days.map(figure), trial.days.map(figure))
-  least = max(threshold.amount, threshold.share * before.sum() / F64(before.size))
-  trend(List.filled_by(before.size, day => after[day] - before[day]), least)
-}
-
-// This uses whole numbers, since floats can put exactly one percentage point just short of it. It
-// divides because the product of both totals could overflow.
-fn is_a_point_fuller(seats: Seats, other: Seats) -> Bool {
-  require seats.all > 0 and other.all > 0
-
-  100 * (seats.filled * other.all - other.filled * seats.all) / seats.all >= other.all
 }
 
 fn mean_minutes(days: [Waiting]) -> Text {

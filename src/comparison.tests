@@ -4,6 +4,7 @@ import ./piste_map { PisteMap }
 import ./resort { Gate, LiftId, Plan }
 import ./samples { parsed, random_limited_resort, random_staffed_resort, valley }
 import ./tally { tally_day }
+import ./verdict { Effects, Trend, effects, trend }
 
 const bottleneck: Str = embed "../test/data/bottleneck.json"
 const emptier: Str = embed "../test/data/emptier.json"

@@ -1,4 +1,6 @@
 // Judges whether a plan fills chairs or merely moves the queues, allowing for the luck of the day.
+import ./resort { Resort }
+import ./trial { Outcome, Seats, Trial, seats_on }
 
 pub type Trend = falls | unclear | rises
 
@@ -15,6 +17,84 @@ pub data Effects {
 
 // A figure's sum over all the days, under the plan and under the baseline.
 pub data Totals { plan: Int, baseline: Int }
+
+// A change only matters if it reaches both this share of the baseline's figure and this amount.
+// Otherwise a queue that has just moved would be judged by a steady difference of a few seconds.
+data Threshold { share: F64 = 0.0, amount: F64 = 0.0 }
+
+const wait_threshold = Threshold { share: 0.1, amount: 15.0 }
+const no_threshold = Threshold {}
+
+// Judges each plan against the first.
+pub fn verdicts(resort: Resort, trials: [Trial]) -> Text {
+  baseline = trials[0]
+  if trials.size < 2 or baseline.days.size < 2 {
+    return "\nA verdict takes at least two plans and two days.\n"
+  }
+
+  var text = "\nCompared with \"{baseline.plan}\"\n"
+  for trial in trials[1..] {
+    text.add(verdict(trial.plan, effects(resort, baseline, trial)))
+  }
+
+  text
+}
+
+pub fn effects(resort: Resort, baseline: Trial, trial: Trial) -> Effects {
+  var shorter = List<Text>(), longer = List<Text>()
+  for at, lift in resort.lifts {
+    match trend_of(baseline, trial, wait_threshold, day => day.waiting_by_lift[at].mean()) {
+      :falls => shorter.push(lift.name)
+      :rises => longer.push(lift.name)
+      :unclear => {}
+    }
+  }
+
+  Effects {
+    filled: filled_trend(baseline, trial),
+    wait: trend_of(baseline, trial, wait_threshold, day => day.waiting.mean()),
+    no_ride_in_all: totals_of(baseline, trial, day => day.guests_with_no_ride),
+    stranded: trend_of(baseline, trial, no_threshold, day => F64(day.stranded)),
+    stranded_in_all: totals_of(baseline, trial, day => day.stranded),
+    shorter,
+    longer,
+  }
+}
+
+fn totals_of(baseline: Trial, trial: Trial, figure: fn(Outcome) -> Int) -> Totals {
+  Totals { plan: trial.days.sum(figure), baseline: baseline.days.sum(figure) }
+}
+
+// A day with more chairs weighs more in the "Filled" column, so that can go against every day's own
+// share. A change only counts if they agree.
+fn filled_trend(baseline: Trial, trial: Trial) -> Trend {
+  daily = trend_of(baseline, trial, no_threshold, day => seats_on([day]).share_filled())
+  (before, after) = (seats_on(baseline.days), seats_on(trial.days))
+  match daily {
+    :rises if is_a_point_fuller(after, before) => :rises
+    :falls if is_a_point_fuller(before, after) => :falls
+    else => :unclear
+  }
+}
+
+// This uses whole numbers, since floats can put exactly one percentage point just short of it. It
+// divides because the product of both totals could overflow.
+fn is_a_point_fuller(seats: Seats, other: Seats) -> Bool {
+  require seats.all > 0 and other.all > 0
+
+  100 * (seats.filled * other.all - other.filled * seats.all) / seats.all >= other.all
+}
+
+fn trend_of(
+  baseline: Trial,
+  trial: Trial,
+  threshold: Threshold,
+  figure: fn(Outcome) -> F64,
+) -> Trend {
+  (before, after) = (baseline.days.map(figure), trial.days.map(figure))
+  least = max(threshold.amount, threshold.share * before.sum() / F64(before.size))
+  trend(List.filled_by(before.size, day => after[day] - before[day]), least)
+}
 
 // Takes one figure's change on each day. Their mean counts if it's at least `least`, and is more
 // than luck by a paired t-test.
@@ -44,7 +124,7 @@ table critical_t(days: Int) -> F64 {
   else    => 2.76
 }
 
-pub fn verdict(plan: Str, effects: Effects) -> Text {
+fn verdict(plan: Str, effects: Effects) -> Text {
   // A verdict never keeps quiet about a difference in stranded guests.
   claim if effects.stranded_in_all.plan != effects.stranded_in_all.baseline {
     result.ends_with(" guests are stranded\n")
