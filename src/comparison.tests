@@ -4,7 +4,7 @@ import ./piste_map { PisteMap }
 import ./resort { Gate, LiftId, Plan }
 import ./samples { parsed, random_limited_resort, random_staffed_resort, valley }
 import ./tally { tally_day }
-import ./verdict { Effects, Trend, effects, trend }
+import ./verdict { Effects, Strandings, Totals, Trend, effects, trend }
 
 const bottleneck: Str = embed "../test/data/bottleneck.json"
 const emptier: Str = embed "../test/data/emptier.json"
@@ -89,8 +89,9 @@ test "a wait has to change by both 10% and 15 seconds, overall and at a lift" {
 }
 
 test "any steady change in stranded guests counts" {
-  expect steady_change(day_with(stranded: 900), day_with(stranded: 901)).stranded == :rises
-  expect steady_change(day_with(stranded: 900), day_with(stranded: 899)).stranded == :falls
+  plan = each(899, 901)
+  expect steady_change(day_with(stranded: 900), day_with(stranded: plan), days: 3).stranded
+    == Strandings { totals: Totals { plan: 3 * plan, baseline: 3 * 900 }, may_be_luck: false }
 }
 
 test "a verdict says which way the stranded totals differ, whenever they do" (

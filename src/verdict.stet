@@ -8,15 +8,17 @@ pub type Trend = falls | unclear | rises
 pub data Effects {
   filled: Trend,
   wait: Trend,
-  no_ride_in_all: Totals,
-  stranded: Trend,
-  stranded_in_all: Totals,
+  no_ride: Totals,
+  stranded: Strandings,
   shorter: List<Text>,
   longer: List<Text>,
 }
 
 // A figure's sum over all the days, under the plan and under the baseline.
 pub data Totals { plan: Int, baseline: Int }
+
+// The totals say which way the stranded guests changed, if they did.
+pub data Strandings { totals: Totals, may_be_luck: Bool }
 
 // A change only matters if it reaches both this share of the baseline's figure and this amount.
 // Otherwise a queue that has just moved would be judged by a steady difference of a few seconds.
@@ -53,9 +55,11 @@ pub fn effects(resort: Resort, baseline: Trial, trial: Trial) -> Effects {
   Effects {
     filled: filled_trend(baseline, trial),
     wait: trend_of(baseline, trial, wait_threshold, day => day.waiting.mean()),
-    no_ride_in_all: totals_of(baseline, trial, day => day.guests_with_no_ride),
-    stranded: trend_of(baseline, trial, no_threshold, day => F64(day.stranded)),
-    stranded_in_all: totals_of(baseline, trial, day => day.stranded),
+    no_ride: totals_of(baseline, trial, day => day.guests_with_no_ride),
+    stranded: Strandings {
+      totals: totals_of(baseline, trial, day => day.stranded),
+      may_be_luck: trend_of(baseline, trial, no_threshold, day => F64(day.stranded)) == :unclear,
+    },
     shorter,
     longer,
   }
@@ -126,7 +130,7 @@ table critical_t(days: Int) -> F64 {
 
 fn verdict(plan: Str, effects: Effects) -> Text {
   // A verdict never keeps quiet about a difference in stranded guests.
-  claim if effects.stranded_in_all.plan != effects.stranded_in_all.baseline {
+  claim if effects.stranded.totals.plan != effects.stranded.totals.baseline {
     result.ends_with(" guests are stranded\n")
       or result.ends_with(" in all), but that may be luck\n")
   }
@@ -138,30 +142,29 @@ fn verdict(plan: Str, effects: Effects) -> Text {
     if not lifts.is_empty() { text.add("  {change} waits at {lifts.join(", ")}\n") }
   }
 
-  if difference("got no ride", effects.no_ride_in_all) is some(line) { text.add("  {line}\n") }
-
-  match effects.stranded {
-    :falls => text.add("  Fewer guests are stranded\n")
-    :rises => text.add("  More guests are stranded\n")
-    :unclear => text.add(stranded_warning(effects.stranded_in_all))
-  }
-
+  if no_ride_line(effects.no_ride) is some(line) { text.add(line) }
+  if stranded_line(effects.stranded) is some(line) { text.add(line) }
   text
 }
 
-// Strandings come in bursts, so even a large change can fail the t-test. It's still worth knowing.
-fn stranded_warning(totals: Totals) -> Text {
-  line = difference("were stranded", totals) else return ""
-  "  {line}, but that may be luck\n"
+fn no_ride_line(totals: Totals) -> Text? {
+  change = try totals.more_or_fewer()
+  "  {change} guests got no ride ({totals.figures()} in all)\n"
 }
 
-// Says that this happened to more or fewer guests, or returns none if the totals are the same.
-fn difference(happened: Str, totals: Totals) -> Text? {
-  if totals.plan == totals.baseline { return none }
-  change = if totals.plan > totals.baseline { "More" } else { "Fewer" }
-  figures = "{totals.plan.with_commas()} against {totals.baseline.with_commas()} in all"
-  "{change} guests {happened} ({figures})"
+// Strandings come in bursts, so even a large change can fail the t-test. It's still worth knowing.
+fn stranded_line(stranded: Strandings) -> Text? {
+  change = try stranded.totals.more_or_fewer()
+  if not stranded.may_be_luck { return "  {change} guests are stranded\n" }
+  "  {change} guests were stranded ({stranded.totals.figures()} in all), but that may be luck\n"
 }
+
+// Returns none if the totals are the same.
+fn Totals.more_or_fewer(self) -> Str? {
+  if @plan > @baseline { "More" } else if @plan < @baseline { "Fewer" } else { none }
+}
+
+fn Totals.figures(self) -> Text { "{@plan.with_commas()} against {@baseline.with_commas()}" }
 
 table seat_verdict(filled: Trend) -> Str {
   :rises   => "Fills chairs."

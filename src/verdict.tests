@@ -21,13 +21,20 @@ test "luck alone is taken for a change about once in a hundred times" {
 
 const nobody = Totals { plan: 0, baseline: 0 }
 
+fn clearly(plan: Int, baseline: Int) -> Strandings {
+  Strandings { totals: Totals { plan, baseline }, may_be_luck: false }
+}
+
+fn by_luck(plan: Int, baseline: Int) -> Strandings {
+  Strandings { totals: Totals { plan, baseline }, may_be_luck: true }
+}
+
 test "a verdict says where the queues went" {
   moved = Effects {
     filled: :rises,
     wait: :unclear,
-    no_ride_in_all: nobody,
-    stranded: :unclear,
-    stranded_in_all: nobody,
+    no_ride: nobody,
+    stranded: by_luck(0, 0),
     shorter: ["A"],
     longer: ["B", "C"],
   }
@@ -37,19 +44,12 @@ test "a verdict says where the queues went" {
   expect verdict("p", Effects { ..moved, wait: :falls }).contains("overall, but moves some")
   expect verdict("p", Effects { ..moved, wait: :falls, longer: [] })
     == "p: Fills chairs. Shortens the queues.\n  Shorter waits at A\n"
-  expect verdict("p", Effects { ..moved, stranded: :rises }).ends_with("More guests are stranded\n")
+  expect verdict("p", Effects { ..moved, stranded: clearly(1, 0) })
+    .ends_with("More guests are stranded\n")
 }
 
 fn headline(filled: Trend, wait: Trend, shorter: List<Text>, longer: List<Text>) -> Text {
-  effects = Effects {
-    filled,
-    wait,
-    no_ride_in_all: nobody,
-    stranded: :unclear,
-    stranded_in_all: nobody,
-    shorter,
-    longer,
-  }
+  effects = Effects { filled, wait, no_ride: nobody, stranded: by_luck(0, 0), shorter, longer }
 
   verdict("p", effects).lines()[0]
 }
@@ -66,36 +66,27 @@ test "queues are only said to move if one gets shorter and another longer" {
 }
 
 // Returns what follows the line about the waits.
-fn last_words(stranded: Trend, plan: Int, baseline: Int, no_ride_in_all: Totals = nobody) -> Text {
-  stranded_in_all = Totals { plan, baseline }
-  effects = Effects {
-    filled: :rises,
-    wait: :rises,
-    no_ride_in_all,
-    stranded,
-    stranded_in_all,
-    shorter: [],
-    longer: ["A"],
-  }
+fn last_words(stranded: Strandings, no_ride: Totals = nobody) -> Text {
+  effects = Effects { filled: :rises, wait: :rises, no_ride, stranded, shorter: [], longer: ["A"] }
 
   verdict("p", effects).cut_text("Longer waits at A\n").1 else panic("no line about the waits")
 }
 
 test "a change in stranded guests that may be luck is given last, with both totals" {
-  expect last_words(:unclear, 1, 0)
+  expect last_words(by_luck(1, 0))
     == "  More guests were stranded (1 against 0 in all), but that may be luck\n"
-  expect last_words(:unclear, 1000, 1_234_567)
+  expect last_words(by_luck(1000, 1_234_567))
     == "  Fewer guests were stranded (1,000 against 1,234,567 in all), but that may be luck\n"
-  expect last_words(:unclear, 35, 35) == ""
+  expect last_words(by_luck(35, 35)) == ""
 }
 
 test "a clear change in stranded guests has its own line alone" {
-  expect last_words(:rises, 47, 35) == "  More guests are stranded\n"
-  expect last_words(:falls, 20, 35) == "  Fewer guests are stranded\n"
+  expect last_words(clearly(47, 35)) == "  More guests are stranded\n"
+  expect last_words(clearly(20, 35)) == "  Fewer guests are stranded\n"
 }
 
 test "guests with no ride come after the waits, and before stranded guests" {
-  stranded = each(Trend.rises, Trend.unclear)
-  expect last_words(stranded, 47, 35, Totals { plan: 9341, baseline: 0 })
-    == "  More guests got no ride (9,341 against 0 in all)\n" + last_words(stranded, 47, 35)
+  stranded = each(clearly(47, 35), by_luck(47, 35))
+  expect last_words(stranded, Totals { plan: 9341, baseline: 0 })
+    == "  More guests got no ride (9,341 against 0 in all)\n" + last_words(stranded)
 }
