@@ -1,6 +1,7 @@
 import ./audit { audit }
 import ./choice_audit { audit_choices }
 import ./queue_audit { audit_queues }
+import ./recording { recorded }
 import ./resort { Abilities, Gate, Lift, Resort, Shift, SizeShare, Station, Stay, Wave }
 import ./samples { at, random_resort, random_resort_without_queues, random_staffed_resort }
 import ./samples { random_limited_resort, random_linked_resort, short_cut, valley }
@@ -38,6 +39,17 @@ fn story(sample: Resort, guest_id: Int) -> Text {
   parts.join(", ")
 }
 
+// Returns the events of a day under the resort's first plan, once they've passed every audit.
+fn audited_day(sample: Resort, seed: Int) -> List<(Int, Event)> {
+  plan = sample.plans[0]
+  (drawn, log) = recorded(sample, plan, seed)
+  audit(sample, plan, drawn, log)
+  audit_queues(sample, plan, drawn, log)
+  audit_choices(sample, drawn, log)
+  audit_shifts(plan, log)
+  log
+}
+
 test "a party waits for the opening and its chair, laps until it has had enough, and leaves" {
   var sample = uniform(6, 3, at(8, 50), Abilities { blue: 1 })
   sample.guests.stay_minutes = Stay { shortest: 40, longest: 40 }
@@ -72,7 +84,21 @@ fn crowded_bowl(delay_minutes: u8) -> Resort {
 }
 
 test "nobody is left in a queue that doesn't clear before closing" {
-  expect stranded_guests(crowded_bowl(each(0, 25))) == 0
+  sample = crowded_bowl(each(0, 25))
+  back = samples.lift(sample, "Back")
+  var joined = List<Int>(), boarded = List<Int>(), after_closing = 0
+  for (time, event) in audited_day(sample, 1) {
+    :moved(guest, place) = event else continue
+    expect place is not :stranded(_)
+    if place == :queue(back, :main) { joined.push(guest.id) }
+    if place == :chair(back) {
+      boarded.push(guest.id)
+      if time >= sample.lifts[back].closes { after_closing += 1 }
+    }
+  }
+
+  expect boarded.sorted() == joined.sorted()
+  expect after_closing > 0
 }
 
 // The back lift now ends below the peak, at a link that's missed by whoever boards after closing.
@@ -102,21 +128,18 @@ test "nobody is stranded if the margin covers all that can delay them" {
   expect seeds.filter(seed => stranded_guests(random_resort_without_queues(seed), seed) > 0) == []
 }
 
-fn recorded(sample: Resort, plan: Plan, seed: Int) -> (Crowd, List<(Int, Event)>) {
-  var log = List<(Int, Event)>()
-  drawn = simulate_day(PisteMap(sample), plan, seed, (time, event) => log.push((time, event)))
-  (drawn, log)
+// Audits a day at each of 400 resorts, and lets `look` go through the events of each.
+fn audit_resorts(make_resort: fn(Int) -> Resort, look: fn(Resort, [(Int, Event)])) {
+  for seed in 0..400 {
+    sample = make_resort(seed)
+    look(sample, audited_day(sample, seed))
+  }
 }
 
 test "every rule holds all day at awkward resorts" {
   set_time_limit(120s)
   var stranded = 0, in_singles = 0, late_riders = 0
-  for seed in 0..400 {
-    sample = random_resort(seed)
-    (drawn, log) = recorded(sample, sample.plans[0], seed)
-    audit(sample, sample.plans[0], drawn, log)
-    audit_queues(sample, sample.plans[0], drawn, log)
-    audit_choices(sample, drawn, log)
+  audit_resorts(random_resort, (sample, log) => {
     for (time, event) in log {
       match event {
         :moved(_, :stranded(_)) => stranded += 1
@@ -125,7 +148,7 @@ test "every rule holds all day at awkward resorts" {
         else => {}
       }
     }
-  }
+  })
 
   // The audit would show little if these never happened.
   expect stranded > 100 and in_singles > 100 and late_riders > 100
@@ -134,15 +157,8 @@ test "every rule holds all day at awkward resorts" {
 test "every rule holds all day while attendants work their shifts" {
   set_time_limit(120s)
   var late = 0, missed = 0, overtime = 0, relieved = 0
-  for seed in 0..400 {
-    sample = random_staffed_resort(seed)
+  audit_resorts(random_staffed_resort, (sample, log) => {
     plan = sample.plans[0]
-    (drawn, log) = recorded(sample, plan, seed)
-    audit(sample, plan, drawn, log)
-    audit_queues(sample, plan, drawn, log)
-    audit_choices(sample, drawn, log)
-    audit_shifts(plan, log)
-
     spans = spans_in(plan, log)
     for shift in plan.shifts {
       span = spans[shift.id]
@@ -153,32 +169,17 @@ test "every rule holds all day while attendants work their shifts" {
         next => next.lift == shift.lift and spans[next.id].started == span.ended
       )
     }
-  }
+  })
 
   // The audit would show little if these never happened.
   expect late > 30 and missed > 30 and overtime > 100 and relieved > 100
 }
 
-test "shifts that keep the usual gates give the same day as no shifts" (seed: u32) {
-  sample = random_staffed_resort(seed)
-  plain = Plan { ..sample.plans[0], shifts: [] }
-  shifts = sample.plans[0].shifts.map(shift => Shift { ..shift, gate: plain.gates[shift.lift] })
-  (_, log) = recorded(sample, Plan { ..plain, shifts }, seed)
-  expect log.filter(((_, event)) => event is not :shift(_)) == recorded(sample, plain, seed).1
-}
-
 test "every rule holds all day while gates keep seats free" {
   set_time_limit(120s)
   var held_back = 0, over_limit = 0
-  for seed in 0..400 {
-    sample = random_limited_resort(seed)
+  audit_resorts(random_limited_resort, (sample, log) => {
     plan = sample.plans[0]
-    (drawn, log) = recorded(sample, plan, seed)
-    audit(sample, plan, drawn, log)
-    audit_queues(sample, plan, drawn, log)
-    audit_choices(sample, drawn, log)
-    audit_shifts(plan, log)
-
     spans = spans_in(plan, log)
     for (time, event) in log {
       :chair_left(chair) = event else continue
@@ -190,36 +191,23 @@ test "every rule holds all day while gates keep seats free" {
         held_back += 1
       }
     }
-  }
+  })
 
   // The audit would show little if these never happened.
   expect held_back > 1000 and over_limit > 100
 }
 
-test "a limit at or above each lift's seats gives the same day as none" (seed: u32, extra: u8) {
-  sample = random_staffed_resort(seed)
-  var plan = copy sample.plans[0]
-  for id: LiftId, lift in sample.lifts { plan.gates[id].riders_per_chair = lift.seats + extra % 3 }
-  for edit shift in plan.shifts { shift.gate.riders_per_chair = sample.lifts[shift.lift].seats }
-  expect recorded(sample, plan, seed) == recorded(sample, sample.plans[0], seed)
-}
-
 test "every rule holds all day where lifts are level or run both ways" {
   set_time_limit(120s)
   var level_rides = 0, downhill_rides = 0
-  for seed in 0..400 {
-    sample = random_linked_resort(seed)
-    (drawn, log) = recorded(sample, sample.plans[0], seed)
-    audit(sample, sample.plans[0], drawn, log)
-    audit_queues(sample, sample.plans[0], drawn, log)
-    audit_choices(sample, drawn, log)
+  audit_resorts(random_linked_resort, (sample, log) => {
     for (_, event) in log {
       :moved(_, :chair(id)) = event else continue
       lift = sample.lifts[id]
       climb = sample.stations[lift.end].altitude - sample.stations[lift.start].altitude
       if climb == 0 { level_rides += 1 } else if climb < 0 { downhill_rides += 1 }
     }
-  }
+  })
 
   // The audit would show little if these never happened.
   expect level_rides > 1000 and downhill_rides > 1000
@@ -244,6 +232,22 @@ test "nobody rides with nothing to ski, or sets out the same way twice without s
       set_out_for[guest.id].push(lift.end)
     }
   }
+}
+
+test "shifts that keep the usual gates give the same day as no shifts" (seed: u32) {
+  sample = random_staffed_resort(seed)
+  plain = Plan { ..sample.plans[0], shifts: [] }
+  shifts = sample.plans[0].shifts.map(shift => Shift { ..shift, gate: plain.gates[shift.lift] })
+  (_, log) = recorded(sample, Plan { ..plain, shifts }, seed)
+  expect log.filter(((_, event)) => event is not :shift(_)) == recorded(sample, plain, seed).1
+}
+
+test "a limit at or above each lift's seats gives the same day as none" (seed: u32, extra: u8) {
+  sample = random_staffed_resort(seed)
+  var plan = copy sample.plans[0]
+  for id: LiftId, lift in sample.lifts { plan.gates[id].riders_per_chair = lift.seats + extra % 3 }
+  for edit shift in plan.shifts { shift.gate.riders_per_chair = sample.lifts[shift.lift].seats }
+  expect recorded(sample, plan, seed) == recorded(sample, sample.plans[0], seed)
 }
 
 // Lists each guest's speed on each descent of the Road, which is the only run for a beginner.

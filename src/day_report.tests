@@ -1,8 +1,8 @@
 // Works out each row of the report again, straight from the day's events and without the tally.
 import ./crowd { Crowd, Guest }
-import ./day { simulate_day }
 import ./events { Departure, Event, Place }
 import ./piste_map { PisteMap }
+import ./recording { recorded }
 import ./resort { Lift }
 import ./samples { random_limited_resort, random_resort, random_staffed_resort }
 import ./shift_audit { spans_in }
@@ -15,12 +15,12 @@ data Queueing { lift: LiftId, lane: Lane, began: Int, seconds: Int, is_late: Boo
 data Scope { name: Text, chairs: List<Departure>, waits: List<Queueing> }
 
 fn expected_rows(resort: Resort, seed: Int) -> List<Text> {
-  var moves = List<Move>(), chairs = List<Departure>(), log = List<(Int, Event)>()
-  crowd = simulate_day(PisteMap(resort), resort.plans[0], seed, (time, event) => {
+  (crowd, log) = recorded(resort, resort.plans[0], seed)
+  var moves = List<Move>(), chairs = List<Departure>()
+  for (time, event) in log {
     if event is :moved(guest, place) { moves.push(Move { time, guest, place }) }
     if event is :chair_left(departure) { chairs.push(departure) }
-    log.push((time, event))
-  })
+  }
 
   days = crowd.guests.map(guest => moves.filter(move => move.guest == guest))
   waits = days.flat_map(day => queueings(resort.lifts, day))
