@@ -2,13 +2,13 @@ import random { Rng }
 import ./day { simulate_day }
 import ./piste_map { PisteMap }
 import ./resort { Gate, LiftId, Plan }
-import ./samples { parsed, random_limited_resort, random_staffed_resort, valley }
+import ./samples { data_file, parsed, random_limited_resort, random_staffed_resort, valley }
 import ./tally { tally_day }
 import ./verdict { Effects, Strandings, Totals, Trend, effects, trend }
 
-const bottleneck: Str = embed "../test/data/bottleneck.json"
-const emptier: Str = embed "../test/data/emptier.json"
-const fuller: Str = embed "../test/data/fuller.json"
+const bottleneck = data_file("compare/laps-through-bottleneck.json")
+const emptier = data_file("compare/more-riders-on-emptier-chairs.json")
+const fuller = data_file("compare/same-riders-on-fewer-chairs.json")
 
 // Pairs circle over a quad and then a double chair, which can't carry any more of them.
 test "filling the chairs below a bottleneck merely moves the queue" {

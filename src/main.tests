@@ -1,17 +1,30 @@
 // These tests run the real main on a simulated machine.
 import server/scenarios { CommandResult, run_command, write_file }
-import ./samples { valley, valley_json }
-
-const short_day: [u8] = embed "../test/data/short-day.json"
-const short_day_report: Str = embed "../test/data/short-day.txt"
-const short_day_compared: Str = embed "../test/data/short-day-compared.txt"
-const empty_resort: [u8] = embed "../test/data/empty.json"
-const data_files = embed "../test/data/"
+import ./samples { data_file, valley, valley_json }
 
 fn with_tool(scene: fn()) {
   broken = valley_json.replace("1500", "2500")
   files: [(Str, [u8])] = [("valley.json", valley_json), ("broken.json", broken)]
   scenarios.run(main, autostart: false, files: files, scene)
+}
+
+// Runs a command on a copy of test/data/RESORT.json, which it knows as resort.json.
+fn run_on(command: Str, resort: Str) -> CommandResult {
+  var outcome = CommandResult {}
+  with_tool(() => {
+    write_file("resort.json", data_file("{resort}.json"))
+    outcome = run_command("{command} resort.json")
+  })
+
+  outcome
+}
+
+// Expects the output that's kept beside the resort, such as RESORT.day.txt or RESORT.moves.csv.
+fn expect_output(command: Str, resort: Str) {
+  (name, _) = command.cut(' ')
+  extension = if name == "moves" { "csv" } else { "txt" }
+  expect run_on(command, resort)
+    == CommandResult { stdout: data_file("{resort}.{name}.{extension}") }
 }
 
 fn refusal(message: Str) -> CommandResult {
@@ -69,31 +82,22 @@ test "the plan and the seed can be chosen" with scenarios {
 // Three pairs start at the top, and ski down for a lift that closes after two chairs. They wait 0,
 // 1 and 2 minutes, so the third pair boards at closing time, and just misses the link home.
 test "day reports the seats, waits, rides and stranded guests" with scenarios {
-  with_tool(() => {
-    write_file("short.json", short_day)
-    expect run_command("day short.json") == CommandResult { stdout: short_day_report }
-  })
+  expect_output("day", "closing/one-pair-stranded")
 }
 
 test "a resort with no lifts, runs or guests has an empty report" with scenarios {
-  with_tool(() => {
-    write_file("empty.json", empty_resort)
-    result = run_command("day empty.json")
-    expect result.exit_code == 0 and result.stdout.ends_with("\nNobody was stranded.\n")
-    expect run_command("compare empty.json").stdout
-      .ends_with("no clear difference to the queues.\n")
-  })
+  result = run_on("day", "files/empty-resort")
+  expect result.exit_code == 0 and result.stdout.ends_with("\nNobody was stranded.\n")
+  expect run_on("compare", "files/empty-resort").stdout
+    .ends_with("no clear difference to the queues.\n")
 }
 
 // With shared chairs, two pairs ride at once and the third after a minute.
 test "compare sets the plans side by side, and needs two days for a verdict" with scenarios {
-  with_tool(() => {
-    write_file("short.json", short_day)
-    expect run_command("compare short.json --days 3")
-      == CommandResult { stdout: short_day_compared }
-    expect run_command("compare short.json --days 1").stdout.ends_with("two plans and two days.\n")
-    expect run_command("compare short.json --days 0").exit_code == 2
-  })
+  resort = "closing/one-pair-stranded"
+  expect_output("compare --days 3", resort)
+  expect run_on("compare --days 1", resort).stdout.ends_with("two plans and two days.\n")
+  expect run_on("compare --days 0", resort).exit_code == 2
 }
 
 test "day and compare use the plan, the seed and the days that were asked for" with scenarios {
@@ -108,205 +112,166 @@ test "day and compare use the plan, the seed and the days that were asked for" w
 }
 
 test "moves says where a guest is stranded" with scenarios {
-  with_tool(() => {
-    write_file("short.json", short_day)
-    expect run_command("moves short.json").stdout.count(",red,stranded,Ridge\n") == 2
-  })
-}
-
-fn data_file(name: Str) -> Text {
-  (_, bytes) = data_files.first_where(((each, _)) => each == name) else panic("no {name}")
-  bytes.utf8() else panic("{name} isn't text")
-}
-
-// Runs a command on a resort in test/data, and expects the output that's kept beside it.
-fn expect_output(command: Str, resort: Str, output: Str) {
-  with_tool(() => {
-    write_file("resort.json", data_file(resort))
-    expect run_command("{command} resort.json") == CommandResult { stdout: data_file(output) }
-  })
+  expect run_on("moves", "closing/one-pair-stranded").stdout.count(",red,stranded,Ridge\n") == 2
 }
 
 test "the queue in a bowl is carried out, and day counts who boarded after closing" with scenarios {
-  expect_output("day", "bowl.json", "bowl.txt")
+  expect_output("day", "closing/last-queue-is-carried")
 }
 
 test "a half-hourly cable car makes one more trip for a guest who came after its last"
     with scenarios {
-  expect_output("moves", "cable-car.json", "cable-car.csv")
+  expect_output("moves", "closing/cable-car-makes-extra-trip")
 }
 
 test "a guest who is carried after closing can still miss the next lift" with scenarios {
-  expect_output("moves", "two-lifts.json", "two-lifts.csv")
+  expect_output("moves", "closing/late-rider-misses-next-lift")
 }
 
 // The sign shows a wait that runs past closing. The margin is two minutes.
 test "a pair joins three minutes before closing, and the next is too late" with scenarios {
-  expect_output("day", "late-queue.json", "late-queue.txt")
+  expect_output("day", "closing/last-pair-lacks-margin")
 }
 
 test "a pair shares a six-seater with the single whose turn it is" with scenarios {
-  expect_output("day", "six-seats.json", "six-seats.txt")
+  expect_output("day", "singles-turn/first-party-fits")
 }
 
 test "a single has a quad alone if only the second party would fit beside them" with scenarios {
-  expect_output("day", "four-seats.json", "four-seats.txt")
+  expect_output("day", "singles-turn/only-second-party-fits")
 }
 
 test "compare gives the stranded totals if they differ, though it may be luck" with scenarios {
-  expect_output("compare --days 2 --seed 1", "last-link.json", "last-link.txt")
+  expect_output("compare --days 2 --seed 1", "compare/stranded-totals-may-be-luck")
 }
 
 test "check refuses a plan that has an attendant at two lifts at once" with scenarios {
-  with_tool(() => {
-    write_file("clash.json", data_file("shift-clash.json"))
-    expect run_command("check clash.json") == refusal(
-      `clash.json: plan "staffed" has two shifts for "Alpha" that overlap, at "East" and "West"`
-    )
-  })
-}
-
-test "a shift loads the chair at its start, and not the one at its end" with scenarios {
-  expect_output("day", "shift-short.json", "shift-short.txt")
-}
-
-test "an attendant works overtime until the singles have boarded" with scenarios {
-  expect_output("day", "shift-overtime.json", "shift-overtime.txt")
-}
-
-test "overtime makes an attendant miss one shift and be late for the next" with scenarios {
-  expect_output("day", "shift-late.json", "shift-late.txt")
-}
-
-test "a relief frees the attendant on overtime, and takes over their singles" with scenarios {
-  expect_output("day", "shift-relief.json", "shift-relief.txt")
-}
-
-test "two attendants on overtime swap lifts once one of them is free" with scenarios {
-  expect_output("day", "shift-swap.json", "shift-swap.txt")
-}
-
-test "a usual singles lane needs no overtime, and a shift can follow closing" with scenarios {
-  expect_output("day", "shift-usual-lane.json", "shift-usual-lane.txt")
-}
-
-test "compare says what each plan's hours are worth" with scenarios {
-  expect_output("compare --days 2", "shift-value.json", "shift-value.txt")
-}
-
-test "a six-seater that's held to four shows its empty and wasted seats" with scenarios {
-  expect_output("day", "limit-four-of-six.json", "limit-four-of-six.txt")
-}
-
-test "singles judge their lane without the seats that were kept free" with scenarios {
-  expect_output("day", "limit-which-lane.json", "limit-which-lane.txt")
-}
-
-test "the singles' turn keeps to the limit" with scenarios {
-  expect_output("day", "limit-singles-turn.json", "limit-singles-turn.txt")
-}
-
-test "a party of eight takes three chairs that are held to three" with scenarios {
-  expect_output("day", "limit-eights.json", "limit-eights.txt")
-}
-
-test "a shift's limit only holds while it's on" with scenarios {
-  expect_output("day", "limit-shift.json", "limit-shift.txt")
-}
-
-test "a limit above a lift's seats changes nothing" with scenarios {
-  expect_output("day", "limit-above-seats.json", "limit-above-seats.txt")
-}
-
-test "check refuses a gate that would load nobody" with scenarios {
-  with_tool(() => {
-    write_file("zero.json", data_file("limit-zero.json"))
-    expect run_command("check zero.json")
-      == refusal("zero.json: plans[0].gate.riders_per_chair: must be 1 to 4000000000")
-  })
-}
-
-test "a guest only rides up if there's time to reach a run that they can ski" with scenarios {
-  expect_output("moves", "dead-ends.json", "dead-ends.csv")
-}
-
-test "a guest who has crossed a level link skis before crossing back" with scenarios {
-  expect_output("moves", "level-link.json", "level-link.csv")
-}
-
-test "a guest who took a lift down toward home may go up again to ski" with scenarios {
-  expect_output("moves", "spring.json", "spring.csv")
-}
-
-test "shifts get no credit for the rides that dropping a usual limit adds" with scenarios {
-  expect_output("compare --days 2", "emptier.json", "emptier.txt")
-}
-
-test "extra rides per hour need the same usual gates, however they're written" with scenarios {
-  expect_output("compare --days 2", "fuller.json", "fuller.txt")
-}
-
-test "a verdict says how many guests a plan's queue put off riding at all" with scenarios {
-  expect_output("compare --days 2", "put-off.json", "put-off.txt")
-}
-
-test "every command refuses waves that total more than a million guests" with scenarios {
-  command = each("check", "day", "moves", "compare")
-  with_tool(() => {
-    write_file("many.json", data_file("too-many.json"))
-    expect run_command("{command} many.json")
-      == refusal("many.json: arrivals: guests must total at most 1000000")
-  })
-}
-
-test "compare refuses more than 10,000 days" with scenarios {
-  with_tool(() => {
-    write_file("resort.json", data_file("limit-four-of-six.json"))
-    expect run_command("compare resort.json --days 10001")
-      == refusal("--days must be 1 to 10000 (see --help)")
-  })
-}
-
-test "check outlines a file with exactly a million guests" with scenarios {
-  with_tool(() => {
-    write_file("resort.json", data_file("a-million-guests.json"))
-    expect run_command("check resort.json")
-      == CommandResult { stdout: "Hill: 1 lift, 1 run, 1,000,000 guests, 2 plans\n" }
-  })
-}
-
-test "five friends ride whole at a gate that's held to four" with scenarios {
-  expect_output(
-    "day --plan held --seed 7",
-    "five-friends-held-to-four.json",
-    "five-friends-held-to-four.txt",
+  expect run_on("check", "files/attendant-at-two-lifts") == refusal(
+    `resort.json: plan "staffed" has two shifts for "Alpha" that overlap, at "East" and "West"`
   )
 }
 
+test "a shift loads the chair at its start, and not the one at its end" with scenarios {
+  expect_output("day", "shifts/first-and-last-chair")
+}
+
+test "an attendant works overtime until the singles have boarded" with scenarios {
+  expect_output("day", "shifts/overtime-for-singles")
+}
+
+test "overtime makes an attendant miss one shift and be late for the next" with scenarios {
+  expect_output("day", "shifts/missed-and-late")
+}
+
+test "a relief frees the attendant on overtime, and takes over their singles" with scenarios {
+  expect_output("day", "shifts/relief-ends-overtime")
+}
+
+test "two attendants on overtime swap lifts once one of them is free" with scenarios {
+  expect_output("day", "shifts/swap-during-overtime")
+}
+
+test "a usual singles lane needs no overtime, and a shift can follow closing" with scenarios {
+  expect_output("day", "shifts/usual-lane-needs-no-overtime")
+}
+
+test "compare says what each plan's hours are worth" with scenarios {
+  expect_output("compare --days 2", "compare/extra-rides-per-hour")
+}
+
+test "a six-seater that's held to four shows its empty and wasted seats" with scenarios {
+  expect_output("day", "riders-per-chair/six-seats-held-to-four")
+}
+
+test "singles judge their lane without the seats that were kept free" with scenarios {
+  expect_output("day", "riders-per-chair/singles-judge-their-lane")
+}
+
+test "the singles' turn keeps to the limit" with scenarios {
+  expect_output("day", "riders-per-chair/singles-turn-keeps-to-limit")
+}
+
+test "a party of eight takes three chairs that are held to three" with scenarios {
+  expect_output("day", "riders-per-chair/eight-friends-held-to-three")
+}
+
+test "a shift's limit only holds while it's on" with scenarios {
+  expect_output("day", "riders-per-chair/limit-only-during-shift")
+}
+
+test "a limit above a lift's seats changes nothing" with scenarios {
+  expect_output("day", "riders-per-chair/limit-above-seats")
+}
+
+test "check refuses a gate that would load nobody" with scenarios {
+  expect run_on("check", "files/zero-riders-per-chair")
+    == refusal("resort.json: plans[0].gate.riders_per_chair: must be 1 to 4000000000")
+}
+
+test "a guest only rides up if there's time to reach a run that they can ski" with scenarios {
+  expect_output("moves", "choosing/lifts-that-lead-to-no-run")
+}
+
+test "a guest who has crossed a level link skis before crossing back" with scenarios {
+  expect_output("moves", "choosing/no-laps-on-level-link")
+}
+
+test "a guest who took a lift down toward home may go up again to ski" with scenarios {
+  expect_output("moves", "choosing/up-again-after-lift-down")
+}
+
+test "shifts get no credit for the rides that dropping a usual limit adds" with scenarios {
+  expect_output("compare --days 2", "compare/more-riders-on-emptier-chairs")
+}
+
+test "extra rides per hour need the same usual gates, however they're written" with scenarios {
+  expect_output("compare --days 2", "compare/same-riders-on-fewer-chairs")
+}
+
+test "a verdict says how many guests a plan's queue put off riding at all" with scenarios {
+  expect_output("compare --days 2", "compare/queue-puts-guests-off")
+}
+
+test "every command refuses waves that total more than a million guests" with scenarios {
+  expect run_on(each("check", "day", "moves", "compare"), "files/over-a-million-guests")
+    == refusal("resort.json: arrivals: guests must total at most 1000000")
+}
+
+test "compare refuses more than 10,000 days" with scenarios {
+  expect run_on("compare --days 10001", "riders-per-chair/six-seats-held-to-four")
+    == refusal("--days must be 1 to 10000 (see --help)")
+}
+
+test "check outlines a file with exactly a million guests" with scenarios {
+  expect run_on("check", "files/a-million-guests")
+    == CommandResult { stdout: "Hill: 1 lift, 1 run, 1,000,000 guests, 2 plans\n" }
+}
+
+test "five friends ride whole at a gate that's held to four" with scenarios {
+  expect_output("day --plan held --seed 7", "riders-per-chair/five-friends-held-to-four")
+}
+
 test "day lists stranded guests, with the times of the first and the last" with scenarios {
-  expect_output("day", "stranded-below-link.json", "stranded-below-link.txt")
+  expect_output("day", "closing/three-pairs-stranded")
 }
 
 test "a verdict says that a plan clearly strands fewer" with scenarios {
-  expect_output("compare --days 2", "stranded-below-link.json", "stranded-below-link-compared.txt")
+  expect_output("compare --days 2", "closing/three-pairs-stranded")
 }
 
 test "a verdict says that a plan merely moves the queues" with scenarios {
-  expect_output("compare --days 2", "queue-moves-uphill.json", "queue-moves-uphill-compared.txt")
+  expect_output("compare --days 2", "compare/queue-moves-uphill")
 }
 
 test "one day gives no verdict, and a tiny loss of rides shows as 0.0" with scenarios {
-  expect_output("compare --days 1", "tiny-loss-of-rides.json", "tiny-loss-of-rides-compared.txt")
+  expect_output("compare --days 1", "compare/tiny-loss-of-rides")
 }
 
 test "a tie goes to the first lift listed, whose name needs quoting" with scenarios {
-  expect_output("moves", "tie-between-lifts.json", "tie-between-lifts.csv")
+  expect_output("moves", "choosing/tie-between-lifts")
 }
 
 test "check refuses a riders_per_chair of null" with scenarios {
-  with_tool(() => {
-    write_file("resort.json", data_file("null-riders-per-chair.json"))
-    expect run_command("check resort.json")
-      == refusal("resort.json: plans[0].gate.riders_per_chair: is null")
-  })
+  expect run_on("check", "files/null-riders-per-chair")
+    == refusal("resort.json: plans[0].gate.riders_per_chair: is null")
 }

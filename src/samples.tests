@@ -38,10 +38,15 @@ pub const valley_json = """
 
 pub fn valley() -> Resort { parsed(valley_json) }
 
-const short_cut_json: Str = embed "../test/data/short-cut.json"
+const data_files: [(Str, Str)] = embed "../test/data/"
+
+pub fn data_file(path: Str) -> Text {
+  (_, text) = data_files.first_where(((each, _)) => each == path) else panic("no {path}")
+  text
+}
 
 // A blue run leads straight home, but it's five minutes quicker by way of the back lift.
-pub fn short_cut() -> Resort { parsed(short_cut_json) }
+pub fn short_cut() -> Resort { parsed(data_file("choosing/short-cut-by-closing-lift.json")) }
 
 pub fn parsed(text: Str) -> Resort {
   resort_file.parse(text) catch e { panic("a sample isn't valid: {e.message}") }

@@ -88,4 +88,5 @@ done
 # The most guests and the most days that are allowed.
 sed 's/"guests": 1100/"guests": 998600/' "$(dirname "$0")/../examples/alp-sura.json" > million.json
 "$PROGRAM" day million.json | grep -F '1,000,000 guests'
-"$PROGRAM" compare "$(dirname "$0")/data/emptier.json" --days 10000 | grep -F 'chairs emptier.'
+emptier=$(dirname "$0")/data/compare/more-riders-on-emptier-chairs.json
+"$PROGRAM" compare "$emptier" --days 10000 | grep -F 'chairs emptier.'

@@ -12,7 +12,7 @@ diff first second
 grep -F 'attendants: Fills chairs. Shortens the queues.' first
 
 # A change that isn't meant to affect the example leaves its comparison and every move as they are.
-diff "$(dirname "$0")/data/alp-sura-compared.txt" first
+diff "$(dirname "$0")/data/compare/alp-sura.compare.txt" first
 while read -r plan checksum; do
   "$PROGRAM" moves "$example" --plan "$plan" | cksum | grep -Fx "$checksum"
 done <<'END'
