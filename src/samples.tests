@@ -1,8 +1,9 @@
-// Resorts that several modules' tests use.
+// Resorts and days that several modules' tests use.
 import random { Rng }
 import ./resort { Gate, Level, Lift, LiftId, Plan, Resort, Run, SizeShare, Station, StationId }
 import ./resort { Shift, Stay, Wave }
 import ./resort_file
+import ./trial { Outcome, Waiting }
 
 // One lift up from the village, and a bowl behind the peak that only a second lift leads out of.
 pub const valley_json = """
@@ -66,6 +67,28 @@ pub fn lift(resort: Resort, name: Str) -> LiftId {
     resort.lifts,
     resort.lifts.find_where(each => each.name == name) else panic("no {name}"),
   )
+}
+
+// A day at the valley. `wait` is the mean in seconds at its first lift, and nobody uses the other.
+pub fn day_with(
+  riders: Int = 1000,
+  seats: Int = 10_000,
+  wait: Int = 0,
+  stranded: Int = 0,
+  worked_seconds: Int = 0,
+) -> Outcome {
+  waiting = Waiting { seconds: 3 * wait, waits: 3 }
+  Outcome {
+    guests: 100,
+    guests_with_no_ride: 0,
+    stranded,
+    riders,
+    empty_seats: seats - riders,
+    wasted_seats: 0,
+    waiting,
+    waiting_by_lift: [waiting, Waiting { seconds: 0, waits: 0 }],
+    worked_seconds,
+  }
 }
 
 // Makes a small, awkward resort, which may have dead ends, parallel runs and lifts that go

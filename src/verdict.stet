@@ -5,7 +5,7 @@ import ./trial { Outcome, Seats, Trial, seats_on }
 pub type Trend = falls | unclear | rises
 
 // How a plan differs from the baseline. The lists name the lifts whose mean wait clearly changed.
-pub data Effects {
+data Effects {
   filled: Trend,
   wait: Trend,
   no_ride: Totals,
@@ -15,10 +15,10 @@ pub data Effects {
 }
 
 // A figure's sum over all the days, under the plan and under the baseline.
-pub data Totals { plan: Int, baseline: Int }
+data Totals { plan: Int, baseline: Int }
 
 // The totals say which way the stranded guests changed, if they did.
-pub data Strandings { totals: Totals, may_be_luck: Bool }
+data Strandings { totals: Totals, may_be_luck: Bool }
 
 // A change only matters if it reaches both this share of the baseline's figure and this amount.
 // Otherwise a queue that has just moved would be judged by a steady difference of a few seconds.
@@ -42,7 +42,7 @@ pub fn verdicts(resort: Resort, trials: [Trial]) -> Text {
   text
 }
 
-pub fn effects(resort: Resort, baseline: Trial, trial: Trial) -> Effects {
+fn effects(resort: Resort, baseline: Trial, trial: Trial) -> Effects {
   var shorter = List<Text>(), longer = List<Text>()
   for at, lift in resort.lifts {
     match trend_of(baseline, trial, wait_threshold, day => day.waiting_by_lift[at].mean()) {
