@@ -6,7 +6,7 @@ import ./skier { Group }
 pub type Lane = main | singles
 
 pub type Lanes { pub readonly seats: Positive, main: Line, singles: Line }
-  claim @main.keeps_parties_whole(@seats)
+  claim @main.splits_only_oversized_or_agreed(@seats)
   claim @singles.has_all_agreed()
 
 type Line { groups: Deque<Group>, size: Size }
@@ -37,13 +37,16 @@ spec fn may_ride(group: Group, seats: Int) -> Bool {
   group.skiers.size == group.party.size or group.party.size > seats or group.party.agrees_to_singles
 }
 
-spec fn Line.keeps_parties_whole(self, seats: Int) -> Bool {
+// Any party that has been split is larger than the seats, or agreed. This always holds.
+spec fn Line.splits_only_oversized_or_agreed(self, seats: Int) -> Bool {
   every group in @groups.items() { may_ride(group, seats) }
 }
 
-spec fn Line.only_splits_above(self, size: Int) -> Bool {
+// This is stricter: a party that fits the seats is whole, even if it agreed. A gate that keeps
+// seats free can make it false.
+spec fn Line.splits_only_oversized(self, seats: Int) -> Bool {
   every group in @groups.items() {
-    group.skiers.size == group.party.size or group.party.size > size
+    group.skiers.size == group.party.size or group.party.size > seats
   }
 }
 
@@ -89,8 +92,8 @@ pub fn Lanes.load(edit self, gate: Gate, number: Size) -> Chair {
   claim if @singles.size > 0 { result.riders >= result.limit }
 
   // Unless seats are kept free, the main lane splits no party that fits, even one that agreed.
-  claim if gate.riders_per_chair >= @seats and (old @main).only_splits_above(@seats) {
-    @main.only_splits_above(@seats)
+  claim if gate.riders_per_chair >= @seats and (old @main).splits_only_oversized(@seats) {
+    @main.splits_only_oversized(@seats)
   }
 
   // On the singles' turn, the main lane boards at least its first party's size, if that fits.
@@ -99,20 +102,12 @@ pub fn Lanes.load(edit self, gate: Gate, number: Size) -> Chair {
     if old @singles.size + first <= result.limit { @main.size <= old @main.size - first }
   }
 
-  var chair = Chair {
-    seats: @seats,
-    limit: min(gate.riders_per_chair, @seats),
-    riders: 0,
-    groups: [],
-  }
-
+  var chair = Chair { seats: @seats, limit: gate.chair_limit(@seats), riders: 0, groups: [] }
   if is_singles_turn(gate, number) { chair.fill_from_singles(edit @singles) }
 
-  // The first party has an empty chair, or the seats that the singles left if it fits in them. This
-  // only splits a party that's over the limit, and one that can't be split goes over it instead.
+  // The first party has an empty chair, or the seats that the singles left if it fits in them.
   if @main.size > 0 and (chair.riders == 0 or @main.groups[0].size() <= chair.room()) {
-    most = if can_split(@main.groups[0].party, @seats) { chair.limit } else { @seats }
-    chair.seat(@main.take_front(most))
+    chair.seat(@main.take_front(chair.limit_for(@main.groups[0].party)))
   }
 
   chair.call_forward(edit @main, gate.look_ahead)
@@ -132,8 +127,11 @@ fn is_singles_turn(gate: Gate, number: Size) -> Bool {
   gate.singles_first_every is some(period) and (number + 1) % period == 0
 }
 
-fn can_split(party: Party, seats: Positive) -> Bool {
-  party.size > seats or party.agrees_to_singles
+// Returns how many of this party the chair may take. This is the one exception to a chair's limit:
+// a party that fits the seats and didn't agree to be split rides whole, even in seats kept free.
+fn Chair.limit_for(self, party: Party) -> Positive {
+  stays_together = party.size <= @seats and not party.agrees_to_singles
+  if stays_together { @seats } else { @limit }
 }
 
 // Returns how many more may board.
@@ -154,9 +152,9 @@ fn Chair.seat(edit self, take group: Group) {
 
 // Seats each party that fits, until `look_ahead` of them have been passed over.
 fn Chair.call_forward(edit self, edit line: Line, look_ahead: Int) {
-  proved require line.keeps_parties_whole(@seats)
-  claim line.keeps_parties_whole(@seats)
-  claim if (old line).only_splits_above(@seats) { line.only_splits_above(@seats) }
+  proved require line.splits_only_oversized_or_agreed(@seats)
+  claim line.splits_only_oversized_or_agreed(@seats)
+  claim if (old line).splits_only_oversized(@seats) { line.splits_only_oversized(@seats) }
   claim @riders + line.size == old @riders + old line.size
   claim @riders >= old @riders and @seats == old @seats and @limit == old @limit
 

@@ -103,9 +103,13 @@ pub data Gate is Json {
   singles_lane: Bool = false,
   // The singles lane loads first on one chair in this many.
   singles_first_every: Positive? = none,
-  // Chairs are only loaded up to this. No lift has more seats than the default.
+  // Chairs are only loaded up to this. No lift has more seats than the default, so that means "not
+  // set". It isn't optional like the key above, since a file's `null` would then be accepted.
   riders_per_chair: Positive = max_count,
 } where singles_lane or singles_first_every is none, "singles_first_every needs a singles_lane"
+
+// Returns how many riders this gate loads a chair up to.
+pub fn Gate.chair_limit(self, seats: Positive) -> Positive { min(@riders_per_chair, seats) }
 
 // Returns when a chair passes the gate. They're numbered from 0, which passes as the lift opens.
 pub fn Lift.chair_time(self, number: Int) -> Int {
@@ -126,5 +130,5 @@ pub fn Resort.has_same_usual_gates(self, plan: Plan, other: Plan) -> Bool {
 
 // Every riders_per_chair from the lift's seats upward means the same.
 fn Gate.fitted_to(self, lift: Lift) -> Gate {
-  Gate { ..self, riders_per_chair: min(@riders_per_chair, lift.seats) }
+  Gate { ..self, riders_per_chair: @chair_limit(lift.seats) }
 }
