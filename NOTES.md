@@ -17,7 +17,6 @@
 
 ## Other rules
 **Guests**
-- A guest must get back to the station where they arrived. One who can only reach another village is stranded.
 - A party regroups at every station, and only takes runs that its weakest skier can. So a strong skier is stranded with a weaker friend.
 - A skier's speed on a descent is the mean of their own speed and a fresh random one.
 
@@ -57,7 +56,7 @@
 - `compare` uses consecutive seeds, so `day --seed` shows any one of its days.
 - A verdict's test for luck is a paired t-test over the days, at 99%. A wait has to pass it, and also to change by 10% and 15 seconds.
 - A verdict's line on guests with no ride has no test for luck. It gives the totals over all the days, this plan's first, and follows the lines on waits.
-- One day gives no verdict, so there only the "Stranded" column shows a difference in stranded guests, and only `day` shows who got no ride.
+- With no verdict, as after one day, only the "Stranded" column shows a difference in stranded guests, and only `day` shows who got no ride.
 - A shift is late from `from` until it starts, and its overtime runs from `until` until it ends. A missed one is late by its whole length. Its riders are those who boarded from either lane while it was on.
 - In `compare`, "Hours", "Late" and "Overtime" are a day's totals over all of a plan's shifts, averaged over the days. Hours are those really worked, overtime included.
 - "Extra rides per hour" is the plan's rides less the first plan's, divided by its hours less the first plan's, from unrounded totals over all the days. It's `-` unless the plan worked longer than the first. A loss that rounds to nothing is `0.0`. Hours play no part in a verdict.

@@ -1,21 +1,27 @@
 # Filling the Chairlifts
 
-A command that circulates parties of skiers around a resort, to test whether singles lanes and gate rules fill chairs or merely move the queues. It loads every passing chair, sends skiers down at varied speeds, and lets them pick their next lift from delayed queue signs.
+At a ski resort, chairs often leave half empty because friends wait to ride together. This command helps an operations manager to find out whether a singles lane or another way of loading would fill those chairs, or merely move the queues.
 
-## Running it
-Build it with `stet release -o out/chairlifts`. Then:
+You describe the resort in a file, and the command simulates its day. It loads every passing chair, sends parties of skiers down the runs at varied speeds, and lets them pick their next lift from delayed queue signs. The guests' behavior is a model, and hasn't been fitted to a real resort's counts.
 
+This page says [how to run it](#comparing-plans), what goes in [the resort file](#the-resort-file), [what is proved](#what-is-proved) and [what is only tested](#what-is-only-tested).
+
+## The words it uses
+- A **party** is a group of guests who ski together, or one guest alone. Its **home** is the station where it arrived.
+- Each lift has a **main lane**, where parties queue. It may also have a **singles lane**, for guests who agree to be split up to fill spare seats.
+- A **gate** is the set of rules by which a lift's chairs are loaded. It says whether parties share a chair, whether there is a singles lane, and whether any seats are kept free.
+- A **plan** is one way to run the whole resort. It gives each lift a **usual gate**, and it may have shifts.
+- A **shift** puts an attendant at one lift for part of the day, with a gate that replaces the usual one.
+- A **wasted seat** is one that goes up empty while someone who could have had it is left waiting. A chair that leaves with three empty seats and one skier still in line wastes one.
+- A guest is **stranded** if their party can no longer get home, as when a lift that it needs has closed.
+
+## Comparing plans
+The main job is `compare`, which tries every plan in a file on the same guests, and judges each against the first. To build the program and compare the example's five plans over ten days, run this in the project's folder:
+
+    stet release -o out/chairlifts
     out/chairlifts compare examples/alp-sura.json --days 10
-    out/chairlifts day examples/alp-sura.json --plan singles --seed 3
-    out/chairlifts moves examples/alp-sura.json
-    out/chairlifts check examples/alp-sura.json
 
-- `compare` tries every gate plan in the file on the same guests, and judges each against the first. For each plan with shifts, it gives the hours worked and the extra rides that each extra hour buys. `--days` is at most 10,000.
-- `day` reports on one day: empty seats, waits by lift, lane and hour, who boarded after closing, rides per guest, who was stranded where, and when each shift really started and ended.
-- `moves` lists every move of every guest in that day, as CSV.
-- `check` only looks for mistakes in the file. A bad file or option makes any command exit with 2.
-
-The first of those prints:
+Under the plan `today`, parties never share a chair. The next two plans add a singles lane, at one lift and at all four. The last two use shifts, at every lift all day and at two lifts from 10:00 to 14:00. The second command prints:
 
     Alp Sura: 10 days from seed 1, with the same guests under each plan
 
@@ -50,16 +56,34 @@ The first of those prints:
     peak: Fills chairs. Shortens the queues.
       Shorter waits at Dorfbahn, Sattel-Express, Hornlift, Seelift
 
-A verdict only calls chairs fuller or emptier if "Filled" moves by at least one percentage point, and the days show that it's more than luck.
+### Reading the answer
+The first table shows an average day under each plan. "Filled" is the share of all seats that carried someone, "Wait" is the mean wait for a ride in minutes, and "Stranded" counts guests. Here, a singles lane at every lift takes "Filled" from 49% to 72%, and cuts the wait from 14.9 minutes to 4.8.
+
+The second table shows where the queues are. With a singles lane at Sattel-Express alone, the wait there falls from 15.7 minutes to 5.6, but the wait at Seelift rises from 16.5 to 23.0.
+
+The third table lists the plans that have shifts. It gives the hours that their attendants worked, and the minutes by which they started late or worked on. "Extra rides per hour" is how many more rides than the first plan's each extra hour of work buys. An hour of `peak` buys about twice as many as an hour of `attendants`.
+
+Last comes a **verdict** on each plan but the first, which says whether it fills chairs and what it does to the queues. A verdict takes at least two days, since it has to tell a real change from luck. It only calls chairs fuller or emptier if "Filled" moves by at least one percentage point, and the days show that it's more than luck.
 
 If a plan strands a different total of guests than the first, its verdict says so, even when the change may be luck. It does the same for guests who never ride, since a plan can shorten the queues by putting people off:
 
       More guests got no ride (9,341 against 0 in all)
 
+## Other commands, and limits
+    out/chairlifts day examples/alp-sura.json --plan singles --seed 3
+    out/chairlifts moves examples/alp-sura.json
+    out/chairlifts check examples/alp-sura.json
+
+- `day` reports on one day: empty seats, waits by lift, lane and hour, who boarded after closing, rides per guest, who was stranded where, and when each shift really started and ended.
+- `moves` lists every move of every guest in one day, as CSV.
+- `check` only looks for mistakes in the file. A bad file or option makes any command exit with 2.
+
+`day` and `moves` use the file's first plan, unless `--plan` names another. `--seed` picks the day's guests and their luck, and is 1 by default. `compare` takes it too, for its first day, and its `--days` is 10 by default and at most 10,000.
+
 A day with 60 lifts and 50,000 guests takes about two seconds. Time and memory grow with the number of rides: a million guests who ride 20 times each take about 20 seconds and 1.4 GB, and `compare` runs a day on each core.
 
 ## The resort file
-It's JSON, so start from a copy of [examples/alp-sura.json](examples/alp-sura.json). Times are written as `"08:30"`, and fall within one day.
+The file is JSON, so start from a copy of [examples/alp-sura.json](examples/alp-sura.json). Times are written as `"08:30"`, and fall within one day.
 
 | Key | What it holds |
 |-|-|
@@ -110,58 +134,55 @@ A plan's shifts may touch, but not overlap for one lift or one attendant. If the
 
 [NOTES.md](NOTES.md) has the finer rules, such as what happens at closing time.
 
-## What's proved, and what's tested
-**Proved about chairs and lanes:**
+## What is proved
+Each proof covers one step, such as loading a chair or starting a shift, for whatever that step is handed. How the steps fit together into a day is [only tested](#what-is-only-tested).
+
+These hold for chairs and lanes:
 - No chair is sent up with more skiers than its lift has seats.
 - A party that fits on one of that lift's chairs is split only if it agreed to use the singles lane.
 - No chair is loaded with more than its gate's `riders_per_chair`, unless it holds just one whole party that didn't agree to use the singles lane.
 - As many skiers board a chair as leave its lanes, and at least one boards if anyone is waiting.
 - If anyone is left in the singles lane, the chair is full, apart from the seats that its gate keeps free.
-- When the singles lane loads first, and the main lane's first party fits in the room that's left, at least that many skiers board from the main lane. Which chairs the singles lane loads first is only tested.
+- When the singles lane loads first, and the main lane's first party fits in the room that's left, at least that many skiers board from the main lane.
 - Nobody joins a lane at or after its closing time.
-- A chair that's due is always sent up before closing. From closing time on, it's sent if anyone is waiting, and otherwise isn't. That chairs keep falling due until the lanes are empty is only tested.
+- A chair that's due is always sent up before closing. From closing time on, it's sent if anyone is waiting, and otherwise isn't.
 
-**Proved about shifts:**
+These hold for shifts:
 - An attendant is never at two lifts at once, and a shift only starts at a lift that has no attendant. Two spellings of a name count as two attendants.
 - A shift only starts at its own lift and within its planned hours, and never ends early.
-- The gate in force for each chair is that of the shift that's on at its lift, or the usual gate if none is. Just who boards under that gate, as by `look_ahead`, is only tested.
+- The gate in force for each chair is that of the shift that's on at its lift, or the usual gate if none is.
 - Nobody joins a singles lane while the gate in force has none, or during overtime.
 
-**Proved about guests:**
+These hold for guests:
 - Nobody is sent down a run above their ability.
-- A party only takes a lift that goes downhill, or back to where it has been since its last run, if it's away from home and its search for a way home chose that lift. Keeping track of where it has been is only tested, and so is that a lift that it picks leads to skiing.
+- A party only takes a lift that goes downhill, or to a station that it's recorded as having visited since its last run, if it's away from home and its search for a way home chose that lift.
 - A party whose day ends away from home ends it as stranded, and never as home.
 - A party is only stranded if one of its skiers has no way home from where it then stands: no chain of lifts that they could join before closing and of runs within their ability, even at top speed and with no queues. [src/journey.stet](src/journey.stet) defines that.
-- The guests who are drawn for a day depend on the file and the seed, and not on which plan is tried. That the day is then run with just those guests is only tested.
-- If a verdict is handed different stranded totals for its two plans, it ends with a line about stranded guests. The totals themselves, and whether the line says more or fewer, are only tested.
+- The guests who are drawn for a day depend on the file and the seed, and not on which plan is tried.
+- If a verdict is handed different stranded totals for its two plans, it ends with a line about stranded guests.
 
-**Where the proofs stop.** Each covers one step, such as loading a chair or starting a shift. These are only tested:
-- That each step is handed the right party, home and station, and each lift the shifts and usual gate that the file gives it.
-- That a run or a lift starts where the party is, and that a party picks a safe way home while it still has one.
-- That a shift starts and ends as soon as it may.
-- That `compare` gives each plan the same seeds.
-- The record of what happened, and every figure in the reports, including the count of stranded guests.
-- What a verdict says about chairs, queues and guests with no ride. That it agrees with the "Filled" column is tested on 2,000 drawn comparisons.
-
-**Enforced by the compiler:**
+The compiler enforces two more rules:
 - A skier can't be copied or dropped, and none is made once the day has begun. So each is held by exactly one queue, chair, run or station until their day ends.
 - The simulation and the reports can't read the clock or draw a random number that doesn't come from a seed.
 
-**Checked on every run:** that no skier is left over at the end of the day, in a lane or anywhere else.
+## What is only tested
+Nothing else is proved, and that includes the record of what happened and every figure in the reports. One rule is checked on every run: no skier is left over at the end of the day, in a lane or anywhere else.
 
-**Only tested,** by independent audits that follow every event at 400 generated resorts without shifts, 400 with them, 400 with both shifts and `riders_per_chair`, and 400 with level and two-way lifts:
+Independent audits follow every event at 400 generated resorts without shifts, 400 with them, 400 with both shifts and `riders_per_chair`, and 400 with level and two-way lifts. They test these rules:
 - Each guest becomes just one skier, a party moves on together, and every move starts where the last one ended and takes the right time. The recorded events keep the rules about seats, parties, ability and stranding too.
-- Everyone who joins a lane rides that lift, and its chairs keep to the timetable after closing.
+- Everyone who joins a lane rides that lift, and after closing its chairs keep to the timetable until the lanes are empty.
 - Each shift starts and ends in just the second that the rules call for, or is missed.
-- Each chair takes just the parties that the gate rules call for: a shift's for exactly the time reported for it, and otherwise the plan's usual ones.
+- Each chair takes just the parties that its gate calls for, as by `look_ahead` and `singles_first_every`. That gate is a shift's for exactly the time reported for it, and otherwise the plan's usual one.
 - The signs are measured and posted on time, and show the main lane's wait.
-- Each choice of lane, lift, run or way home is one that the rules in NOTES.md allow.
+- Each choice of lane, lift, run or way home is one that the rules in NOTES.md allow. So a party keeps track of where it has been, picks lifts that lead to skiing, and takes a safe way home while it still has one.
 
-**Also only tested:**
+Other tests cover the rest:
+- Each step is handed the right party, home and station, and each lift the shifts and usual gate that the file gives it.
+- A day is run with just the guests who were drawn, and `compare` gives each plan the same seeds.
 - Nobody is stranded at 400 generated resorts that have no queues, and a margin that covers the slowest skier.
 - At the resorts with level and two-way lifts, nobody rides if no run is within their ability, or rides from home to the same station twice without skiing.
-- Every figure in the tables of `day`, which is worked out again from the events at 100 generated resorts of each of the first three kinds. That includes counting the seats that were kept free as empty or wasted.
+- Every figure in the tables of `day` is worked out again from the events, at 100 generated resorts of each of the first three kinds. That includes the stranded guests, and counting the seats that were kept free as empty or wasted.
 - Shifts that keep the usual gates give the same day as no shifts, and a `riders_per_chair` at or above the seats gives the same day as none.
-- Reading the file, drawing the guests and their speeds, the rows of `moves`, and the figures, thresholds and verdicts of `compare`, mostly by examples.
-
-The guests' behavior is a model, and hasn't been fitted to a real resort's counts.
+- A verdict on chairs agrees with the "Filled" column in 2,000 drawn comparisons.
+- The figures, thresholds and verdicts of `compare` are tested mostly by examples. That includes its totals of stranded guests and of guests with no ride, and whether a verdict says more or fewer.
+- Reading the file, drawing the guests and their speeds, and the rows of `moves` are also tested mostly by examples.
