@@ -87,14 +87,16 @@ fn step_to_next_lift(map: PisteMap, here: Situation, edit rng: Rng) -> Step? {
   none
 }
 
-// A party rides a lift for fun only if it would both consider it and pick it. Every condition is in
-// one of these two functions.
+// Every condition on a ride for fun is in one of the next two functions: a party first considers a
+// lift, and may then pick it.
 //
 // Don't move a condition from one to the other. A whim is drawn for each lift that's considered, so
 // that would change all of the party's later luck, and a seed would no longer give the same day.
-fn would_consider(map: PisteMap, here: Situation, lift: Lift) -> Bool {
-  not map.goes_downhill(lift)
-    and map.ski_seconds(here.station, lift.start, here.ability) is not none
+
+// Returns the soonest that the party could ski to this lift, or none if it's out of the question.
+fn consider(map: PisteMap, here: Situation, lift: Lift) -> Int? {
+  if map.goes_downhill(lift) { return none }  // That's only a way home.
+  here.now + (try map.ski_seconds(here.station, lift.start, here.ability))
 }
 
 // `first` is the step that the party would take now: the lift itself, or a run toward it.
@@ -117,7 +119,7 @@ fn would_pick(map: PisteMap, here: Situation, lift: LiftId, first: Step, outlook
     and map.leads_to_skiing(lift, joins, here.ability, outlook)
 }
 
-// Lists the lifts that the party would consider, shortest wait first. A random whim is added to
+// Lists the lifts that the party considers, shortest wait first. A random whim is added to
 // each wait, or else everyone would make for the same lift.
 fn lifts_by_appeal(
   map: PisteMap,
@@ -129,10 +131,7 @@ fn lifts_by_appeal(
 
   var ranked = List<(Int, LiftId)>()
   for id: LiftId, lift in map.resort.lifts {
-    if not would_consider(map, here, lift) { continue }
-    seconds = map.ski_seconds(here.station, lift.start, here.ability)
-      else panic("a party only considers a lift that it can ski to")
-    joins = here.now + seconds
+    joins = consider(map, here, lift) else continue
     whim = rng.between(0, map.resort.guests.whim_minutes * 60)
     ranked.push((map.boarding_time(id, joins, outlook) - joins + whim, id))
   }
