@@ -143,6 +143,22 @@ test "a guest only rides up if there's time to reach a run that they can ski" wi
   expect_output("moves", "choosing/lifts-that-lead-to-no-run")
 }
 
+test "a guest joins a second lift 30 seconds before it closes, and skis" with scenarios {
+  expect_output("moves", "choosing/two-lifts-to-a-run")
+}
+
+test "a guest takes a level lift toward a second one, though another leads back" with scenarios {
+  expect_output("moves", "choosing/level-lift-then-second-lift")
+}
+
+test "a guest never rides if the second lift to a run closes too soon" with scenarios {
+  expect_output("moves", "choosing/second-lift-closes-too-soon")
+}
+
+test "a guest never rides if the second lift to a run closes within their margin" with scenarios {
+  expect_output("moves", "choosing/second-lift-closes-within-margin")
+}
+
 test "a guest who has crossed a level link skis before crossing back" with scenarios {
   expect_output("moves", "choosing/no-laps-on-level-link")
 }
