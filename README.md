@@ -80,7 +80,7 @@ If a plan strands a different total of guests than the first, its verdict says s
 
 `day` and `moves` use the file's first plan, unless `--plan` names another. `--seed` picks the day's guests and their luck, and is 1 by default. `compare` takes it too, for its first day, and its `--days` is 10 by default and at most 10,000.
 
-A day with 60 lifts and 50,000 guests takes about two seconds. Time and memory grow with the number of rides: a million guests who ride 20 times each take about 20 seconds and 1.4 GB, and `compare` runs a day on each core.
+A day with 60 lifts and 50,000 guests takes about a second. Time and memory grow with the number of rides: a million guests who ride 20 times each take about 20 seconds and 1.4 GB, and `compare` runs a day on each core.
 
 ## The resort file
 The file is JSON, so start from a copy of [examples/alp-sura.json](examples/alp-sura.json). Times are written as `"08:30"`, and fall within one day.

@@ -111,11 +111,12 @@ fn would_pick(map: PisteMap, here: Situation, lift: LiftId, first: Step, outlook
 
   if not map.allows(first, here.ability) { return false }
   joins = joining_time(map, here, first, lift, outlook) else return false
+  gets_off = map.end_time(:ride(lift), joins, outlook) else return false
   rides_in_a_circle = first is :ride(_) and here.visited.has(map.end_of(first))
   boards_within_stay = map.boarding_time(lift, joins, outlook) < here.party.heads_home
   not rides_in_a_circle
     and boards_within_stay
-    and time_home(map, here, :ride(lift), joins, outlook) is not none
+    and map.can_reach(map.end_of(:ride(lift)), here.party.home, gets_off, here.ability, outlook)
     and map.leads_to_skiing(lift, joins, here.ability, outlook)
 }
 

@@ -125,6 +125,20 @@ pub fn PisteMap.ski_seconds(self, start: StationId, goal: StationId, ability: Le
   (try @ski_times[Int(ability)][Int(start)][goal]) - midnight
 }
 
+// Whether any runs and lifts would take a party that sets out now from `start` to `goal`.
+pub fn PisteMap.can_reach(
+  self,
+  start: StationId,
+  goal: StationId,
+  now: Int,
+  ability: Level,
+  outlook: Outlook,
+) -> Bool {
+  // Runs never close, so a way by runs alone needs no search.
+  if @ski_seconds(start, goal, ability) is not none { return true }
+  @earliest_times(start, now, ability, outlook)[goal] is not none
+}
+
 // Whether a run within this ability starts at the lift's end, or more lifts lead on to one in time.
 // None of those may go downhill, or back to this lift's start.
 pub fn PisteMap.leads_to_skiing(

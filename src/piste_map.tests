@@ -1,4 +1,4 @@
-import ./samples { at, valley }
+import ./samples { at, random_linked_resort, valley }
 
 fn ski_minutes(start: Str, goal: Str, ability: Level) -> Int? {
   sample = valley()
@@ -37,4 +37,23 @@ test "the margin runs from joining, and a wait past closing only delays the jour
   expect out_of_the_bowl(at(10, 50) - 1, wait: 1801, margin: 600) == at(11, 44) + 30
   expect out_of_the_bowl(at(8, 0), margin: at(3, 0) - 1) == at(9, 54) + 30
   expect out_of_the_bowl(at(8, 0), margin: at(3, 0)) is none
+}
+
+test "a station can be reached just when the search finds a time for it" {
+  for seed in 0..100 {
+    sample = random_linked_resort(seed)
+    (map, waits) = (PisteMap(sample), no_waits(sample))
+    outlook = Outlook { waits }
+
+    // Every lift can still be joined at the first of these times, and none at the last.
+    now = at(9, 2 * seed)
+    for ability in Level.all {
+      for start: StationId, _ in sample.stations {
+        times = map.earliest_times(start, now, ability, outlook)
+        for goal: StationId, _ in sample.stations {
+          expect map.can_reach(start, goal, now, ability, outlook) == (times[goal] is not none)
+        }
+      }
+    }
+  }
 }
