@@ -285,7 +285,7 @@ fn Day.send_up(edit self, take chair: Chair, id: LiftId) {
   }
 
   for group in chair.passengers() {
-    for guest in group.guests() { @events.push(:moved(guest, :chair(id))) }
+    for skier in group.skiers { @events.push(:moved(skier.guest, :chair(id))) }
   }
 
   left_waiting = @lanes[Int(id)].waiting()
